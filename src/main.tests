@@ -1,0 +1,55 @@
+// These tests run the real main on a simulated network and clock, so a wait takes no time and a
+// race can be repeated.
+import tasks
+import server/scenarios { checkpoint, send_sigterm, write_bytes }
+
+fn with_server(scenario: fn()) {
+  scenarios.run(main, settings: ["--listen", "127.0.0.1:8090", "--ports", "2"], scenario)
+}
+
+// Sends a line on the named connection, which stays open, and returns the lines of the reply.
+fn send(connection: Str, line: Str) -> List<Text> {
+  write_bytes(connection, "{line}\n", 1s).bytes().utf8_lossy().lines().map(reply => "{reply}")
+}
+
+test "one caller sees what another has plugged in" with scenarios {
+  with_server(() => {
+    expect send("bench", "plug 2 peripheral power=100") == ["ok"]
+    expect send("driver", "poll") == ["port 1 plugged=none", "port 2 plugged=peripheral", "ok"]
+    expect send("driver", "poll 3") == ["err no-such-port"]
+  })
+}
+
+test "of the callers that plug into one port at once, just one gets it" with scenarios {
+  with_server(() => {
+    replies = simulate(only: [], () => tasks.map_index(3, i => send("{i}", "plug 1 peripheral")))
+    expect replies.count(reply => reply.last() == "ok") == 1
+    expect replies.count(reply => reply == ["err occupied"]) == 2
+  })
+}
+
+test "bad arguments and blank lines leave the connection open" with scenarios {
+  with_server(() => {
+    expect send("a", "plug 1\n\r\npoll 3\r") == ["err bad-arguments", "err no-such-port"]
+  })
+}
+
+test "a line that isn't a command closes the connection" with scenarios {
+  with_server(() => {
+    unknown = write_bytes("a", "HELO there\npoll\n", 1s)
+    expect unknown.bytes() == "err unknown-command\n" and unknown.is_closed()
+
+    long = write_bytes("b", "poll {"1".repeat(600)}\n", 1s)
+    expect long.bytes() == "err line-too-long\n" and long.is_closed()
+  })
+}
+
+test "a shutdown doesn't wait for an idle caller" with scenarios {
+  with_server(() => {
+    expect send("a", "poll 3") == ["err no-such-port"]
+    since = checkpoint()
+    send_sigterm()
+    expect since.exit_codes() == [0]
+    expect checkpoint().at - since.at < 1000
+  })
+}

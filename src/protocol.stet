@@ -1,0 +1,56 @@
+// Parses a caller's line.
+import ./hardware { Amount, Amounts, Model }
+import ./paths { PortPath }
+import ./refusal { Refusal }
+
+pub type Request = change(Change) | query(Query)
+
+pub type Change = plug(PortPath, Model)
+
+pub type Query = poll(PortPath) | poll_all
+
+pub fn parse(line: [u8]) -> Request {
+  words = (line.utf8() else fail Refusal.unknown_command).words().list()
+  [verb, ..] = words else fail Refusal.unknown_command
+  arguments = words[1..]
+  match verb {
+    "plug" => {
+      [port, kind, ..] = arguments else fail Refusal.bad_arguments
+      :change(:plug(parse_path(port), parse_model(kind, arguments[2..])))
+    }
+    "poll" if arguments.is_empty() => :query(:poll_all)
+    "poll" => :query(:poll(parse_path(only(arguments))))
+    else => fail Refusal.unknown_command
+  }
+}
+
+fn only(arguments: [Str]) -> Str {
+  [argument] = arguments else fail Refusal.bad_arguments
+  argument
+}
+
+fn parse_path(word: Str) -> PortPath { paths.parse(word) else fail Refusal.bad_arguments }
+
+fn parse_model(kind: Str, words: [Str]) -> Model {
+  var settings = parse_settings(words)
+  needs = Amounts {
+    power: settings.swap_remove("power") else 0,
+    bandwidth: settings.swap_remove("bandwidth") else 0,
+  }
+
+  if kind != "peripheral" or not settings.is_empty() { fail Refusal.bad_arguments }
+  Model { needs }
+}
+
+// Reads words such as `power=100`.
+fn parse_settings(words: [Str]) -> Map<Text, Amount> {
+  var settings = Map<Text, Amount>()
+  for word in words {
+    (name, value) = word.cut('=')
+    number = value?.parse_digits(10) else fail Refusal.bad_arguments
+    if settings.has(name) { fail Refusal.bad_arguments }
+    settings[name] = Amount.of(number) else fail Refusal.bad_arguments
+  }
+
+  settings
+}

@@ -1,0 +1,25 @@
+test "a model's settings come in any order, and its needs default to nothing" {
+  camera = Model { needs: Amounts { power: 250, bandwidth: 9000 } }
+  expect parse("plug 1.2 peripheral bandwidth=9000 power=250") == :change(:plug([1, 2], camera))
+
+  dongle = Model { needs: Amounts { power: 0, bandwidth: 0 } }
+  expect parse("  plug   3 peripheral ") == :change(:plug([3], dongle))
+}
+
+test "a command with the wrong arguments is refused" {
+  line = each(
+    "plug 1",
+    "plug 0 peripheral",
+    "plug 1 toaster",
+    "plug 1 peripheral power",
+    "plug 1 peripheral power=-1",
+    "plug 1 peripheral power=1000000001",
+    "plug 1 peripheral power=1 power=1",
+    "plug 1 peripheral color=1",
+    "poll 1 2",
+  )
+  expect parse(line) fails :bad_arguments
+}
+
+expect parse(each("", "PLUG 1 peripheral", "GET / HTTP/1.1")) fails :unknown_command
+expect parse([0xff]) fails :unknown_command
