@@ -14,7 +14,7 @@ fn send(connection: Str, line: Str) -> List<Text> {
 
 test "one caller sees what another has plugged in" with scenarios {
   with_server(() => {
-    expect send("bench", "plug 2 peripheral power=100") == ["ok"]
+    expect send("bench", "plug 2 peripheral power=100").last() == "ok"
     expect send("driver", "poll") == ["port 1 plugged=none", "port 2 plugged=peripheral", "ok"]
     expect send("driver", "poll 3") == ["err no-such-port"]
   })

@@ -1,15 +1,17 @@
 // Parses a caller's line.
 import ./hardware { Amount, Amounts, Model }
+import ./journal { Stamp }
 import ./paths { PortPath }
 import ./refusal { Refusal }
+import ./tokens { Run }
 
 pub type Request = change(Change) | query(Query)
 
-pub type Change = plug(PortPath, Model)
+pub type Change = plug(PortPath, Model) | unplug(PortPath)
 
-pub type Query = poll(PortPath) | poll_all
+pub type Query = poll(PortPath) | poll_all | events(after: Stamp?)
 
-pub fn parse(line: [u8]) -> Request {
+pub fn parse(line: [u8], run: Run) -> Request {
   words = (line.utf8() else fail Refusal.unknown_command).words().list()
   [verb, ..] = words else fail Refusal.unknown_command
   arguments = words[1..]
@@ -18,8 +20,11 @@ pub fn parse(line: [u8]) -> Request {
       [port, kind, ..] = arguments else fail Refusal.bad_arguments
       :change(:plug(parse_path(port), parse_model(kind, arguments[2..])))
     }
+    "unplug" => :change(:unplug(parse_path(only(arguments))))
     "poll" if arguments.is_empty() => :query(:poll_all)
     "poll" => :query(:poll(parse_path(only(arguments))))
+    "events" if arguments.is_empty() => :query(:events(none))
+    "events" => :query(:events(run.parse_stamp(only(arguments))))
     else => fail Refusal.unknown_command
   }
 }

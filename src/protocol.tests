@@ -1,9 +1,12 @@
+const run = Run { tag: "5e1f09c2" }
+
 test "a model's settings come in any order, and its needs default to nothing" {
   camera = Model { needs: Amounts { power: 250, bandwidth: 9000 } }
-  expect parse("plug 1.2 peripheral bandwidth=9000 power=250") == :change(:plug([1, 2], camera))
+  expect parse("plug 1.2 peripheral bandwidth=9000 power=250", run)
+    == :change(:plug([1, 2], camera))
 
   dongle = Model { needs: Amounts { power: 0, bandwidth: 0 } }
-  expect parse("  plug   3 peripheral ") == :change(:plug([3], dongle))
+  expect parse("  plug   3 peripheral ", run) == :change(:plug([3], dongle))
 }
 
 test "a command with the wrong arguments is refused" {
@@ -17,9 +20,11 @@ test "a command with the wrong arguments is refused" {
     "plug 1 peripheral power=1 power=1",
     "plug 1 peripheral color=1",
     "poll 1 2",
+    "unplug",
+    "events 7",
   )
-  expect parse(line) fails :bad_arguments
+  expect parse(line, run) fails :bad_arguments
 }
 
-expect parse(each("", "PLUG 1 peripheral", "GET / HTTP/1.1")) fails :unknown_command
-expect parse([0xff]) fails :unknown_command
+expect parse(each("", "PLUG 1 peripheral", "GET / HTTP/1.1"), run) fails :unknown_command
+expect parse([0xff], run) fails :unknown_command

@@ -1,14 +1,12 @@
 // Why a command wasn't carried out. README.md explains each case to callers.
 
-pub type Refusal = unknown_command | bad_arguments | no_such_port | occupied
+pub type Refusal =
+  | unknown_command
+  | bad_arguments
+  | no_such_port
+  | occupied
+  | empty
+  | bad_stamp
+  | events_lost
 
-pub fn Refusal.reply(self) -> Text {
-  reason = match self {
-    :unknown_command => "unknown-command"
-    :bad_arguments => "bad-arguments"
-    :no_such_port => "no-such-port"
-    :occupied => "occupied"
-  }
-
-  "err {reason}\n"
-}
+pub fn Refusal.reply(self) -> Text { "err {@name.replace("_", "-")}\n" }

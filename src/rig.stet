@@ -2,6 +2,7 @@
 // rig stays as it was.
 import shared_state { SharedState, Table, Visitor }
 import ./hardware { Model, PortNumber }
+import ./journal { Journal }
 import ./paths { PortPath }
 import ./refusal { Refusal }
 
@@ -9,7 +10,7 @@ pub shared port SharedRig = SharedState<Rig>
 
 pub data Port { plugged: Model? = none }
 
-pub type Rig { ports: Table<PortPath, Port> = Table() }
+pub type Rig { ports: Table<PortPath, Port> = Table(), pub readonly journal: Journal = Journal() }
 
 pub fn Rig.new(root_ports: PortNumber) -> Rig {
   var rig = Rig {}
@@ -18,7 +19,10 @@ pub fn Rig.new(root_ports: PortNumber) -> Rig {
   rig
 }
 
-fn Rig.visit_tables(edit self, edit visitor: Visitor) { @ports.visit(edit visitor) }
+fn Rig.visit_tables(edit self, edit visitor: Visitor) {
+  @ports.visit(edit visitor)
+  @journal.visit_tables(edit visitor)
+}
 
 pub fn new_shared(root_ports: PortNumber) -> SharedState<Rig> {
   shared_state.new(Rig(root_ports), Rig.visit_tables)
@@ -32,4 +36,11 @@ pub fn Rig.port(self, path: PortPath) -> Port { @ports.get(path) else fail Refus
 pub fn Rig.plug(edit self, path: PortPath, model: Model) {
   if @port(path).plugged is not none { fail Refusal.occupied }
   @ports.at_to_edit(path).plugged = model
+  @journal.record(path, :plugged)
+}
+
+pub fn Rig.unplug(edit self, path: PortPath) {
+  if @port(path).plugged is none { fail Refusal.empty }
+  @ports.at_to_edit(path).plugged = none
+  @journal.record(path, :unplugged)
 }

@@ -6,6 +6,7 @@ import server/listener
 import ./commands
 import ./protocol { Request }
 import ./rig { SharedRig }
+import ./tokens { Run }
 
 const max_line_size = 512
 
@@ -14,13 +15,13 @@ pub const options: listener.Options = listener.Options {
   shutdown_timeout: 4s,
 }
 
-pub fn handle_connection(edit connection: listener.Connection) {
+pub fn handle_connection(edit connection: listener.Connection, run: Run) {
   loop {
     connection.mark_idle()  // A shutdown doesn't wait for a connection that is between requests.
     line = connection.read_line(max_line_size)
     if line.trim().is_empty() { continue }
 
-    reply = carry_out(protocol.parse(line)) catch refusal {
+    reply = carry_out(protocol.parse(line, run), run) catch refusal {
       // This closes the connection, since the caller may be speaking some other protocol.
       if refusal is :unknown_command { return connection.send(refusal.reply()) }
       refusal.reply()
@@ -30,13 +31,13 @@ pub fn handle_connection(edit connection: listener.Connection) {
   }
 }
 
-fn carry_out(request: Request) -> Text {
-  lines = match request {
-    :change(change) => shared_state.change(SharedRig, (rig, _) => commands.apply(edit rig, change))
-    :query(query) => shared_state.read(SharedRig, rig => commands.answer(rig, query))
+fn carry_out(request: Request, run: Run) -> Text {
+  match request {
+    :change(change) => {
+      shared_state.change(SharedRig, (rig, _) => commands.apply(edit rig, change, run))
+    }
+    :query(query) => shared_state.read(SharedRig, rig => commands.answer(rig, query, run))
   }
-
-  lines + "ok\n"
 }
 
 // The listener calls this whenever a connection ends, unless handle_connection returned normally.

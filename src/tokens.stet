@@ -1,0 +1,28 @@
+// How stamps are written for callers, as in `s17-5e1f09c2`.
+//
+// The numbers start again when the server does. So each token ends with a tag that's drawn for this
+// run, and a caller who kept one across a restart can't hit something new with it.
+import codec
+import ./journal { Stamp }
+import ./refusal { Refusal }
+
+const tag_size = 8
+
+pub data Run { tag: Text }
+
+pub fn new_run() -> Run { Run { tag: codec.hex(Random.bytes(tag_size / 2)) } }
+
+pub fn Run.stamp_text(self, stamp: Stamp) -> Text { "s{stamp}-{@tag}" }
+
+pub fn Run.parse_stamp(self, word: Str) -> Stamp {
+  (number, tag) = split_token("s", word) else fail Refusal.bad_arguments
+  if tag != @tag { fail Refusal.bad_stamp }
+  number
+}
+
+fn split_token(prefix: Str, word: Str) -> (Size, Text)? {
+  (digits, rest) = (try word.strip_prefix(prefix)).cut('-')
+  tag = try rest
+  if tag.size != tag_size { return none }
+  (try Size.of(try digits.parse_digits(10)), tag)
+}

@@ -1,0 +1,35 @@
+// Lets a test talk to a rig as a caller would, with no server in between.
+import ./commands
+import ./protocol
+import ./rig { Rig }
+import ./tokens { Run }
+
+const run = Run { tag: "5e1f09c2" }
+
+pub data Caller { rig: Rig }
+
+pub fn Caller.new() -> Caller { Caller { rig: Rig(4) } }
+
+// Returns the lines of the reply. Tokens are written without the run's tag, both here and in
+// `line`, as in `s1`.
+pub fn Caller.send(edit self, line: Str) -> List<Text> {
+  tagged = line.words().map(word => if is_token(word) { "{word}-{run.tag}" } else { "{word}" })
+  reply = @carry_out(tagged.join(" ")) catch refusal { refusal.reply() }
+  reply.replace("-{run.tag}", "").lines().map(reply_line => "{reply_line}")
+}
+
+// Sends lines that all have to succeed.
+pub fn Caller.set_up(edit self, lines: [Str]) {
+  for line in lines {
+    if @send(line).last() != "ok" { panic("`{line}` was refused") }
+  }
+}
+
+fn Caller.carry_out(edit self, line: Str) -> Text {
+  match protocol.parse(line, run) {
+    :change(change) => commands.apply(edit @rig, change, run)
+    :query(query) => commands.answer(@rig, query, run)
+  }
+}
+
+fn is_token(word: Str) -> Bool { word.size > 1 and word[0] is 's' and word[1].is_digit() }
