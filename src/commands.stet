@@ -1,5 +1,5 @@
 // Carries out a request on the rig, and words the reply.
-import ./journal { Stamp }
+import ./journal { Event, Stamp }
 import ./paths { PortPath }
 import ./protocol { Change, Query }
 import ./rig { Rig }
@@ -18,26 +18,34 @@ pub fn apply(edit rig: Rig, change: Change, run: Run) -> Text {
 
 pub fn answer(rig: Rig, query: Query, run: Run) -> Text {
   lines = match query {
-    :poll(path) => port_line(rig, path)
-    :poll_all => rig.port_paths().map(path => port_line(rig, path)).join("")
+    :poll(path) => port_line(rig, path, run)
+    :poll_all => rig.port_paths().map(path => port_line(rig, path, run)).join("")
     :events(after) => event_lines(rig, after else rig.journal.horizon(), run)
+    :ping(handle) => {
+      _ = rig.bus.device(handle)
+      ""
+    }
   }
 
   lines + "ok\n"
 }
 
 fn event_lines(rig: Rig, after: Stamp, run: Run) -> Text {
-  var lines = ""
-  for event in rig.journal.events_after(after) {
-    lines.add(
-      "event {run.stamp_text(event.stamp)} {event.happening.name} {paths.text(event.path)}\n"
-    )
-  }
-
-  lines
+  rig.journal.events_after(after).map(event => event_line(event, run)).join("")
 }
 
-fn port_line(rig: Rig, path: PortPath) -> Text {
+fn event_line(event: Event, run: Run) -> Text {
+  var line = "event {run.stamp_text(event.stamp)} {event.happening.name} {paths.text(event.path)}"
+  if event.handle is some(handle) { line.add(" {run.handle_text(handle)}") }
+  line + "\n"
+}
+
+fn port_line(rig: Rig, path: PortPath, run: Run) -> Text {
   plugged = if rig.port(path).plugged is none { "none" } else { "peripheral" }
-  "port {paths.text(path)} plugged={plugged}\n"
+  var line = "port {paths.text(path)} plugged={plugged}"
+  if rig.bus.device_at(path) is some(device) {
+    line.add(" handle={run.handle_text(device.handle)}")
+  }
+
+  line + "\n"
 }

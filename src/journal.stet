@@ -1,5 +1,6 @@
 // What has happened at the rig's ports, in order.
 import shared_state { Queue, Visitor }
+import ./bus { Handle }
 import ./paths { PortPath }
 import ./refusal { Refusal }
 
@@ -8,9 +9,9 @@ const max_events = 10_000
 // Events are numbered from 1, so the stamp 0 comes before them all.
 pub type Stamp = Size
 
-pub type Happening = plugged | unplugged
+pub type Happening = plugged | unplugged | appeared | vanished
 
-pub data Event { stamp: Stamp, path: PortPath, happening: Happening }
+pub data Event { stamp: Stamp, path: PortPath, happening: Happening, handle: Handle? = none }
 
 pub type Journal { pub readonly last_stamp: Stamp = 0, recent: Queue<Event> = Queue() }
 
@@ -18,9 +19,9 @@ pub fn Journal.new() -> Journal { Journal {} }
 
 pub fn Journal.visit_tables(edit self, edit visitor: Visitor) { @recent.visit(edit visitor) }
 
-pub fn Journal.record(edit self, path: PortPath, happening: Happening) {
+pub fn Journal.record(edit self, path: PortPath, happening: Happening, handle: Handle? = none) {
   @last_stamp += 1
-  @recent.push_back(Event { stamp: @last_stamp, path, happening })
+  @recent.push_back(Event { stamp: @last_stamp, path, happening, handle })
   if @recent.size() > max_events { @recent.pop_front() }
 }
 

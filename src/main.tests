@@ -1,7 +1,7 @@
 // These tests run the real main on a simulated network and clock, so a wait takes no time and a
 // race can be repeated.
 import tasks
-import server/scenarios { checkpoint, send_sigterm, write_bytes }
+import server/scenarios { checkpoint, close, kill, send_sigterm, start, write_bytes }
 
 fn with_server(scenario: fn()) {
   scenarios.run(main, settings: ["--listen", "127.0.0.1:8090", "--ports", "2"], scenario)
@@ -12,11 +12,37 @@ fn send(connection: Str, line: Str) -> List<Text> {
   write_bytes(connection, "{line}\n", 1s).bytes().utf8_lossy().lines().map(reply => "{reply}")
 }
 
+// Plugs a device in, and returns its handle.
+fn plug(arguments: Str) -> Text {
+  appeared = send("bench", "plug {arguments}")[1]
+  appeared.words().last() else panic("an event has words")
+}
+
+// Polls a port, and returns one field of its line.
+fn field(port: Str, name: Str) -> Text? {
+  line = send("driver", "poll {port}")[0]
+  try line.words().filter_map(word => word.strip_prefix("{name}=")).first()
+}
+
 test "one caller sees what another has plugged in" with scenarios {
   with_server(() => {
-    expect send("bench", "plug 2 peripheral power=100").last() == "ok"
-    expect send("driver", "poll") == ["port 1 plugged=none", "port 2 plugged=peripheral", "ok"]
+    handle = plug("2 peripheral power=100")
+    expect field("2", "handle") == handle and field("1", "handle") is none
+    expect send("driver", "ping {handle}") == ["ok"]
     expect send("driver", "poll 3") == ["err no-such-port"]
+  })
+}
+
+test "a handle from before a restart doesn't name a new device" with scenarios {
+  with_server(() => {
+    old_handle = plug("1 peripheral")
+    kill()
+    close("bench")
+    start([])
+
+    new_handle = plug("1 peripheral")
+    expect send("driver", "ping {old_handle}") == ["err gone"]
+    expect send("driver", "ping {new_handle}") == ["ok"]
   })
 }
 

@@ -1,4 +1,5 @@
 // Parses a caller's line.
+import ./bus { Handle }
 import ./hardware { Amount, Amounts, Model }
 import ./journal { Stamp }
 import ./paths { PortPath }
@@ -9,7 +10,7 @@ pub type Request = change(Change) | query(Query)
 
 pub type Change = plug(PortPath, Model) | unplug(PortPath)
 
-pub type Query = poll(PortPath) | poll_all | events(after: Stamp?)
+pub type Query = poll(PortPath) | poll_all | events(after: Stamp?) | ping(Handle)
 
 pub fn parse(line: [u8], run: Run) -> Request {
   words = (line.utf8() else fail Refusal.unknown_command).words().list()
@@ -25,6 +26,7 @@ pub fn parse(line: [u8], run: Run) -> Request {
     "poll" => :query(:poll(parse_path(only(arguments))))
     "events" if arguments.is_empty() => :query(:events(none))
     "events" => :query(:events(run.parse_stamp(only(arguments))))
+    "ping" => :query(:ping(run.parse_handle(only(arguments))))
     else => fail Refusal.unknown_command
   }
 }

@@ -6,6 +6,7 @@ pub type Refusal =
   | no_such_port
   | occupied
   | empty
+  | gone
   | bad_stamp
   | events_lost
 

@@ -1,8 +1,9 @@
-// How stamps are written for callers, as in `s17-5e1f09c2`.
+// How handles and stamps are written for callers, as in `h4-5e1f09c2` and `s17-5e1f09c2`.
 //
 // The numbers start again when the server does. So each token ends with a tag that's drawn for this
 // run, and a caller who kept one across a restart can't hit something new with it.
 import codec
+import ./bus { Handle }
 import ./journal { Stamp }
 import ./refusal { Refusal }
 
@@ -11,6 +12,14 @@ const tag_size = 8
 pub data Run { tag: Text }
 
 pub fn new_run() -> Run { Run { tag: codec.hex(Random.bytes(tag_size / 2)) } }
+
+pub fn Run.handle_text(self, handle: Handle) -> Text { "h{handle}-{@tag}" }
+
+pub fn Run.parse_handle(self, word: Str) -> Handle {
+  (number, tag) = split_token("h", word) else fail Refusal.bad_arguments
+  if tag != @tag { fail Refusal.gone }
+  number
+}
 
 pub fn Run.stamp_text(self, stamp: Stamp) -> Text { "s{stamp}-{@tag}" }
 

@@ -1,8 +1,11 @@
 const run = Run { tag: "5e1f09c2" }
 
-test "a stamp reads back as it was written" (stamp: Stamp) {
+test "a token reads back as it was written" (handle: Handle, stamp: Stamp) {
+  expect run.parse_handle(run.handle_text(handle)) == handle
   expect run.parse_stamp(run.stamp_text(stamp)) == stamp
 }
 
+expect run.parse_handle("h1-00000000") fails :gone
+expect run.parse_handle("s1-5e1f09c2") fails :bad_arguments
 expect run.parse_stamp("s1-00000000") fails :bad_stamp
 expect run.parse_stamp(each("", "s1", "1-5e1f09c2", "s-5e1f09c2", "s1-5e1f")) fails :bad_arguments

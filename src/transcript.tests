@@ -11,7 +11,7 @@ pub data Caller { rig: Rig }
 pub fn Caller.new() -> Caller { Caller { rig: Rig(4) } }
 
 // Returns the lines of the reply. Tokens are written without the run's tag, both here and in
-// `line`, as in `s1`.
+// `line`, as in `h1` and `s1`.
 pub fn Caller.send(edit self, line: Str) -> List<Text> {
   tagged = line.words().map(word => if is_token(word) { "{word}-{run.tag}" } else { "{word}" })
   reply = @carry_out(tagged.join(" ")) catch refusal { refusal.reply() }
@@ -32,4 +32,6 @@ fn Caller.carry_out(edit self, line: Str) -> Text {
   }
 }
 
-fn is_token(word: Str) -> Bool { word.size > 1 and word[0] is 's' and word[1].is_digit() }
+fn is_token(word: Str) -> Bool {
+  word.size > 1 and word[0] is 'h' | 's' and word[1].is_digit()
+}
