@@ -11,6 +11,8 @@ pub fn apply(edit rig: Rig, change: Change, run: Run) -> Text {
   match change {
     :plug(path, model) => rig.plug(path, model)
     :unplug(path) => rig.unplug(path)
+    :configure(handle) => rig.configure(handle)
+    :unconfigure(handle) => rig.unconfigure(handle)
   }
 
   event_lines(rig, before, run) + "ok\n"
@@ -41,11 +43,17 @@ fn event_line(event: Event, run: Run) -> Text {
 }
 
 fn port_line(rig: Rig, path: PortPath, run: Run) -> Text {
-  plugged = if rig.port(path).plugged is none { "none" } else { "peripheral" }
+  plugged = rig.port(path).plugged?.kind() else "none"
   var line = "port {paths.text(path)} plugged={plugged}"
   if rig.bus.device_at(path) is some(device) {
-    line.add(" handle={run.handle_text(device.handle)}")
+    line.add(
+      " handle={run.handle_text(device.handle)} configured={yes_or_no(device.is_configured)}"
+    )
   }
 
   line + "\n"
+}
+
+fn yes_or_no(is_so: Bool) -> Str {
+  if is_so { "yes" } else { "no" }
 }

@@ -27,3 +27,50 @@ test "a replugged device has a new handle, and the old one is dead" {
   caller.set_up(["plug 1 peripheral", "ping h2"])
   expect caller.send(each("ping h0", "ping h1", "ping h3")) == ["err gone"]
 }
+
+const hub = "hub ports=2"
+
+// h1 is a hub at 1, with the hub h2 at 1.1 and the peripheral h3 at 1.2. The peripheral h4 is at
+// 1.1.2, and h5 is at 2. Only the hubs are configured.
+fn with_tree() -> Caller {
+  var caller = Caller()
+  caller.set_up(["plug 1 {hub}", "configure h1", "plug 1.1 {hub}", "configure h2"])
+  caller.set_up(["plug 1.2 peripheral", "plug 1.1.2 peripheral", "plug 2 peripheral"])
+  caller
+}
+
+test "a hub's devices appear only once it's configured" {
+  var caller = Caller()
+  caller.set_up(["plug 1 {hub}"])
+  expect caller.events_of("plug 1.2 peripheral") == ["plugged 1.2"]
+  expect caller.send("plug 1.3 peripheral") == ["err no-such-port"]
+  expect caller.events_of("configure h1") == ["appeared 1.2 h2"]
+  expect caller.events_of("configure h1").is_empty()
+}
+
+test "unplugging a hub removes its descendants, children first" {
+  var caller = with_tree()
+  expect caller.events_of("unplug 1")
+    == ["vanished 1.1.2 h4", "vanished 1.2 h3", "vanished 1.1 h2", "vanished 1 h1", "unplugged 1"]
+  expect caller.send("configure h{each(1..=4)}") == ["err gone"]
+  expect caller.send("poll 1.1") == ["err no-such-port"]
+
+  caller.set_up(["ping h5", "plug 1 {hub}"])
+  expect caller.events_of("configure h6").is_empty()
+}
+
+test "unconfiguring a hub drops its devices, which come back with new handles" {
+  var caller = with_tree()
+  expect caller.events_of("unconfigure h1")
+    == ["vanished 1.1.2 h4", "vanished 1.1 h2", "vanished 1.2 h3"]
+  expect caller.events_of("configure h1") == ["appeared 1.1 h6", "appeared 1.2 h7"]
+  expect caller.events_of("configure h6") == ["appeared 1.1.2 h8"]
+}
+
+test "a port can be 16 deep, but a hub can't" {
+  var caller = Caller()
+  for depth in 0..15 { caller.set_up(["plug {"1.".repeat(depth)}1 {hub}"]) }
+
+  expect caller.send("plug {"1.".repeat(15)}1 {hub}") == ["err too-deep"]
+  caller.set_up(["plug {"1.".repeat(15)}1 peripheral"])
+}

@@ -6,5 +6,12 @@ pub type Amount = Int where 0 <= it <= 1_000_000_000
 // Power is in milliamps, and bandwidth is in kilobits per second.
 pub data Amounts { power: Amount, bandwidth: Amount }
 
-// A make of device. It takes its `needs` while it's configured.
-pub data Model { needs: Amounts }
+pub data Hub { ports: PortNumber }
+
+// A make of device. It's a peripheral if `hub` is none, and takes its `needs` while it's
+// configured.
+pub data Model { needs: Amounts, hub: Hub? = none }
+
+pub fn Model.kind(self) -> Literal {
+  if @hub is none { "peripheral" } else { "hub" }
+}

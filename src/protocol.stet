@@ -1,6 +1,6 @@
 // Parses a caller's line.
 import ./bus { Handle }
-import ./hardware { Amount, Amounts, Model }
+import ./hardware { Amount, Amounts, Hub, Model, PortNumber }
 import ./journal { Stamp }
 import ./paths { PortPath }
 import ./refusal { Refusal }
@@ -8,7 +8,7 @@ import ./tokens { Run }
 
 pub type Request = change(Change) | query(Query)
 
-pub type Change = plug(PortPath, Model) | unplug(PortPath)
+pub type Change = plug(PortPath, Model) | unplug(PortPath) | configure(Handle) | unconfigure(Handle)
 
 pub type Query = poll(PortPath) | poll_all | events(after: Stamp?) | ping(Handle)
 
@@ -22,6 +22,8 @@ pub fn parse(line: [u8], run: Run) -> Request {
       :change(:plug(parse_path(port), parse_model(kind, arguments[2..])))
     }
     "unplug" => :change(:unplug(parse_path(only(arguments))))
+    "configure" => :change(:configure(run.parse_handle(only(arguments))))
+    "unconfigure" => :change(:unconfigure(run.parse_handle(only(arguments))))
     "poll" if arguments.is_empty() => :query(:poll_all)
     "poll" => :query(:poll(parse_path(only(arguments))))
     "events" if arguments.is_empty() => :query(:events(none))
@@ -45,8 +47,18 @@ fn parse_model(kind: Str, words: [Str]) -> Model {
     bandwidth: settings.swap_remove("bandwidth") else 0,
   }
 
-  if kind != "peripheral" or not settings.is_empty() { fail Refusal.bad_arguments }
-  Model { needs }
+  hub: Hub? = match kind {
+    "peripheral" => none
+    "hub" => take_hub(edit settings) else fail Refusal.bad_arguments
+    else => fail Refusal.bad_arguments
+  }
+
+  if not settings.is_empty() { fail Refusal.bad_arguments }
+  Model { needs, hub }
+}
+
+fn take_hub(edit settings: Map<Text, Amount>) -> Hub? {
+  Hub { ports: try PortNumber.of(try settings.swap_remove("ports")) }
 }
 
 // Reads words such as `power=100`.

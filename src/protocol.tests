@@ -19,6 +19,10 @@ test "a command with the wrong arguments is refused" {
     "plug 1 peripheral power=1000000001",
     "plug 1 peripheral power=1 power=1",
     "plug 1 peripheral color=1",
+    "plug 1 peripheral ports=2",
+    "plug 1 hub",
+    "plug 1 hub ports=0",
+    "plug 1 hub ports=17",
     "poll 1 2",
     "unplug",
     "events 7",

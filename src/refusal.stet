@@ -6,6 +6,8 @@ pub type Refusal =
   | no_such_port
   | occupied
   | empty
+  | rig_full
+  | too_deep
   | gone
   | bad_stamp
   | events_lost

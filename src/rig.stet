@@ -1,11 +1,13 @@
 // The rig that all connections share. A change runs on a draft, so if it's refused or panics, the
 // rig stays as it was.
 import shared_state { SharedState, Table, Visitor }
-import ./bus { Bus }
+import ./bus { Bus, Handle }
 import ./hardware { Model, PortNumber }
 import ./journal { Journal }
 import ./paths { PortPath }
 import ./refusal { Refusal }
+
+const max_devices = 1024
 
 pub shared port SharedRig = SharedState<Rig>
 
@@ -40,23 +42,56 @@ pub fn Rig.port(self, path: PortPath) -> Port { @ports.get(path) else fail Refus
 
 pub fn Rig.plug(edit self, path: PortPath, model: Model) {
   if @port(path).plugged is not none { fail Refusal.occupied }
+  if model.hub is not none and path.size >= paths.max_depth { fail Refusal.too_deep }
+  if @ports.count((_, port) => port.plugged is not none) >= max_devices { fail Refusal.rig_full }
+
   @ports.at_to_edit(path).plugged = model
+  for port in ports_of(path, model) { @ports.put(port, Port {}) }
+
   @journal.record(path, :plugged)
   @settle(path)
 }
 
+// A hub takes its ports with it, and everything that's plugged into them.
 pub fn Rig.unplug(edit self, path: PortPath) {
   if @port(path).plugged is none { fail Refusal.empty }
+
+  @disconnect(path)
+  for port in @ports.keys_where((port, _) => paths.is_below(port, path)) { @ports.remove(port) }
+
   @ports.at_to_edit(path).plugged = none
-  @settle(path)
   @journal.record(path, :unplugged)
+}
+
+// Configuring a hub powers its ports, so the devices in them appear.
+pub fn Rig.configure(edit self, handle: Handle) {
+  @bus.configure(handle)
+  device = @bus.device(handle)
+  for port in ports_of(device.path, device.model) { @settle(port) }
+}
+
+pub fn Rig.unconfigure(edit self, handle: Handle) {
+  device = @bus.device(handle)
+  for port in ports_of(device.path, device.model) { @disconnect(port) }
+
+  @bus.unconfigure(handle)
+}
+
+// Returns the ports that a device at `path` has, which are none unless it's a hub.
+fn ports_of(path: PortPath, model: Model) -> List<PortPath> {
+  hub = model.hub else return []
+  List.filled_by(hub.ports, at => path + [PortNumber(at + 1)])
 }
 
 // Makes a port's device appear on the bus or vanish from it, to match the state of the port.
 fn Rig.settle(edit self, path: PortPath) {
-  if @ports.at(path).plugged is some(model) {
+  if @bus.supplies(path) and @ports.at(path).plugged is some(model) {
     if @bus.device_at(path) is none { @journal.record(path, :appeared, @bus.connect(path, model)) }
   } else {
-    for device in @bus.disconnect(path) { @journal.record(device.path, :vanished, device.handle) }
+    @disconnect(path)
   }
+}
+
+fn Rig.disconnect(edit self, path: PortPath) {
+  for device in @bus.disconnect(path) { @journal.record(device.path, :vanished, device.handle) }
 }

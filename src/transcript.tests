@@ -18,6 +18,13 @@ pub fn Caller.send(edit self, line: Str) -> List<Text> {
   reply.replace("-{run.tag}", "").lines().map(reply_line => "{reply_line}")
 }
 
+// Sends a line that has to succeed, and returns its events without their stamps.
+pub fn Caller.events_of(edit self, line: Str) -> List<Text> {
+  reply = @send(line)
+  if reply.last() != "ok" { panic("`{line}` was refused") }
+  reply[..reply.size - 1].map(event => event.words().list()[2..].join(" "))
+}
+
 // Sends lines that all have to succeed.
 pub fn Caller.set_up(edit self, lines: [Str]) {
   for line in lines {
