@@ -1,5 +1,5 @@
-// The devices that a driver can see, and their handles.
-import ./hardware { Model }
+// The devices that a driver can see, their handles, and the budgets that they share.
+import ./hardware { Amounts, Model, Resource }
 import ./paths { PortPath, is_below, is_within }
 import ./refusal { Refusal }
 
@@ -9,7 +9,20 @@ pub type Handle = Size
 pub data Device { handle: Handle, path: PortPath, model: Model, is_configured: Bool = false }
 
 // The devices are in the order that they appeared.
-pub type Bus { pub readonly devices: List<Device> = [], last_handle: Handle = 0 }
+pub type Bus {
+  pub readonly root_budget: Amounts,
+  pub readonly devices: List<Device> = [],
+  last_handle: Handle = 0,
+}
+  // **Budgets.** No hub gives out more than it has.
+  claim every resource: Resource { load(@devices, [], resource) <= @root_budget.get(resource) }
+  claim every device in @devices {
+    every resource: Resource {
+      if device.model.hub is some(hub) {
+        load(@devices, device.path, resource) <= hub.budget.get(resource)
+      }
+    }
+  }
   claim every device in @devices { device.handle <= @last_handle }
   // No two devices share a handle.
   claim every later in 0..@devices.size {
@@ -34,7 +47,15 @@ pub type Bus { pub readonly devices: List<Device> = [], last_handle: Handle = 0 
     }
   }
 
-pub fn Bus.new() -> Bus { Bus {} }
+// What the configured devices below a hub take between them.
+spec fn load(devices: [Device], hub: PortPath, resource: Resource) -> Int {
+  devices.sum(device => {
+    is_counted = device.is_configured and hub.is_prefix_of(device.path) and hub != device.path
+    if is_counted { device.model.needs.get(resource) } else { 0 }
+  })
+}
+
+pub fn Bus.new(root_budget: Amounts) -> Bus { Bus { root_budget } }
 
 pub fn Bus.device_at(self, path: PortPath) -> read Device? {
   @devices.first_where(device => device.path == path)
@@ -73,9 +94,23 @@ pub fn Bus.disconnect(edit self, path: PortPath) -> List<Device> {
   claim is_permutation(result, (old @devices).filter(device => path.is_prefix_of(device.path)))
   claim is_children_first(result)
 
+  prove every hub: PortPath {
+    every resource: Resource {
+      load(@devices.filter(device => not is_within(device.path, path)), hub, resource)
+        <= load(@devices, hub, resource)
+    }
+  } by {
+    removal_frees(@devices, path, hub, resource)
+  }
+
   vanished = @devices.filter(device => is_within(device.path, path)).reversed()
   @devices.retain(device => not is_within(device.path, path))
   vanished
+}
+
+proof fn removal_frees(devices: [Device], top: PortPath, hub: PortPath, resource: Resource) {
+  claim load(devices.filter(device => not is_within(device.path, top)), hub, resource)
+    <= load(devices, hub, resource)
 }
 
 spec fn is_children_first(devices: [Device]) -> Bool {
@@ -84,9 +119,66 @@ spec fn is_children_first(devices: [Device]) -> Bool {
   }
 }
 
+// Returns how much of a hub's budget is taken.
+pub fn Bus.used(self, hub: PortPath, resource: Resource) -> Int {
+  claim result == load(@devices, hub, resource)
+
+  @devices.sum(device => {
+    if device.is_configured and is_below(device.path, hub) {
+      Int(device.model.needs.get(resource))
+    } else {
+      0
+    }
+  })
+}
+
+// A refusal names the hub nearest to the device that can't afford it.
 pub fn Bus.configure(edit self, handle: Handle) {
+  // A device is only refused if there's a hub that can't afford it.
+  claim every device in old @devices {
+    if device.handle == handle {
+      succeeds == (device.is_configured or (old self).can_afford(device))
+    }
+  }
+
+  claim if succeeds {
+    any device in @devices { device.handle == handle and device.is_configured }
+  }
+
   at = @index_of(handle)
+  device = @devices[at]
+  if device.is_configured { return }
+
+  for above in reverse @devices {
+    if above.model.hub is some(hub) and is_below(device.path, above.path) {
+      @check_budget(above.path, hub.budget, device.model.needs)
+    }
+  }
+
+  @check_budget([], @root_budget, device.model.needs)
   @devices[at].is_configured = true
+}
+
+spec fn Bus.can_afford(self, device: Device) -> Bool {
+  @has_room([], @root_budget, device.model.needs) and every above in @devices {
+    if above.model.hub is some(hub) and is_below(device.path, above.path) {
+      @has_room(above.path, hub.budget, device.model.needs)
+    }
+  }
+}
+
+spec fn Bus.has_room(self, hub: PortPath, budget: Amounts, needs: Amounts) -> Bool {
+  load(@devices, hub, :power) + needs.power <= budget.power
+    and load(@devices, hub, :bandwidth) + needs.bandwidth <= budget.bandwidth
+}
+
+fn Bus.check_budget(self, hub: PortPath, budget: Amounts, needs: Amounts) {
+  claim succeeds == @has_room(hub, budget, needs)
+
+  if @used(hub, :power) + needs.power > budget.power { fail Refusal.over_budget(hub, :power) }
+  if @used(hub, :bandwidth) + needs.bandwidth > budget.bandwidth {
+    fail Refusal.over_budget(hub, :bandwidth)
+  }
 }
 
 // If it's a hub, the caller first has to disconnect what's below it.

@@ -1,4 +1,6 @@
 // Carries out a request on the rig, and words the reply.
+import ./bus { Bus }
+import ./hardware { Amounts }
 import ./journal { Event, Stamp }
 import ./paths { PortPath }
 import ./protocol { Change, Query }
@@ -22,6 +24,7 @@ pub fn answer(rig: Rig, query: Query, run: Run) -> Text {
   lines = match query {
     :poll(path) => port_line(rig, path, run)
     :poll_all => rig.port_paths().map(path => port_line(rig, path, run)).join("")
+    :budgets => budget_lines(rig.bus)
     :events(after) => event_lines(rig, after else rig.journal.horizon(), run)
     :ping(handle) => {
       _ = rig.bus.device(handle)
@@ -52,6 +55,21 @@ fn port_line(rig: Rig, path: PortPath, run: Run) -> Text {
   }
 
   line + "\n"
+}
+
+fn budget_lines(bus: Bus) -> Text {
+  var lines = budget_line(bus, [], bus.root_budget)
+  for device in bus.devices.sorted_by(device => device.path) {
+    if device.model.hub is some(hub) { lines.add(budget_line(bus, device.path, hub.budget)) }
+  }
+
+  lines
+}
+
+fn budget_line(bus: Bus, hub: PortPath, budget: Amounts) -> Text {
+  power = "{bus.used(hub, :power)}/{budget.power}"
+  bandwidth = "{bus.used(hub, :bandwidth)}/{budget.bandwidth}"
+  "hub {paths.text(hub)} power={power} bandwidth={bandwidth}\n"
 }
 
 fn yes_or_no(is_so: Bool) -> Str {

@@ -28,7 +28,7 @@ test "a replugged device has a new handle, and the old one is dead" {
   expect caller.send(each("ping h0", "ping h1", "ping h3")) == ["err gone"]
 }
 
-const hub = "hub ports=2"
+const hub = "hub ports=2 max-power=500 max-bandwidth=500"
 
 // h1 is a hub at 1, with the hub h2 at 1.1 and the peripheral h3 at 1.2. The peripheral h4 is at
 // 1.1.2, and h5 is at 2. Only the hubs are configured.
@@ -73,4 +73,26 @@ test "a port can be 16 deep, but a hub can't" {
 
   expect caller.send("plug {"1.".repeat(15)}1 {hub}") == ["err too-deep"]
   caller.set_up(["plug {"1.".repeat(15)}1 peripheral"])
+}
+
+test "a device has to fit the budget of every hub above it" {
+  var caller = Caller()
+  caller.set_up(["plug 1 {hub} power=100", "configure h1"])
+  caller.set_up(["plug 1.1 hub ports=4 power=50 max-power=900 max-bandwidth=20", "configure h2"])
+  caller.set_up(["plug 1.1.1 peripheral power=451", "plug 1.1.2 peripheral power=451 bandwidth=21"])
+  expect caller.send("configure h3") == ["err over-budget 1 power"]
+  expect caller.send("configure h4") == ["err over-budget 1.1 bandwidth"]
+
+  // An exact fit is enough, and configuring it again takes nothing more.
+  caller.set_up(["plug 1.1.3 peripheral power=450 bandwidth=20", "configure h5", "configure h5"])
+  expect caller.send("budgets") == [
+    "hub root power=600/1000 bandwidth=20/1000",
+    "hub 1 power=500/500 bandwidth=20/500",
+    "hub 1.1 power=450/900 bandwidth=20/20",
+    "ok",
+  ]
+
+  caller.set_up(["plug 2 peripheral power=401"])
+  expect caller.send("configure h6") == ["err over-budget root power"]
+  caller.set_up([each("unconfigure h5", "unconfigure h1", "unplug 1.1"), "configure h6"])
 }

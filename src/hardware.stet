@@ -6,7 +6,17 @@ pub type Amount = Int where 0 <= it <= 1_000_000_000
 // Power is in milliamps, and bandwidth is in kilobits per second.
 pub data Amounts { power: Amount, bandwidth: Amount }
 
-pub data Hub { ports: PortNumber }
+pub type Resource = power | bandwidth
+
+pub fn Amounts.get(self, resource: Resource) -> Amount {
+  match resource {
+    :power => @power
+    :bandwidth => @bandwidth
+  }
+}
+
+// The budget is shared by all the configured devices below the hub, at any depth.
+pub data Hub { ports: PortNumber, budget: Amounts }
 
 // A make of device. It's a peripheral if `hub` is none, and takes its `needs` while it's
 // configured.

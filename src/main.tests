@@ -4,7 +4,11 @@ import tasks
 import server/scenarios { checkpoint, close, kill, send_sigterm, start, write_bytes }
 
 fn with_server(scenario: fn()) {
-  scenarios.run(main, settings: ["--listen", "127.0.0.1:8090", "--ports", "2"], scenario)
+  scenarios.run(
+    main,
+    settings: ["--listen", "127.0.0.1:8090", "--ports", "3", "--max-power", "500"],
+    scenario,
+  )
 }
 
 // Sends a line on the named connection, which stays open, and returns the lines of the reply.
@@ -29,7 +33,7 @@ test "one caller sees what another has plugged in" with scenarios {
     handle = plug("2 peripheral power=100")
     expect field("2", "handle") == handle and field("1", "handle") is none
     expect send("driver", "ping {handle}") == ["ok"]
-    expect send("driver", "poll 3") == ["err no-such-port"]
+    expect send("driver", "poll 4") == ["err no-such-port"]
   })
 }
 
@@ -54,9 +58,19 @@ test "of the callers that plug into one port at once, just one gets it" with sce
   })
 }
 
+test "callers that configure at once can't overdraw a hub" with scenarios {
+  with_server(() => {
+    handles = List.filled_by(3, at => plug("{at + 1} peripheral power=200"))
+    replies =
+      simulate(only: [], () => tasks.map(handles, handle => send(handle, "configure {handle}")))
+    expect replies.sorted() == [["err over-budget root power"], ["ok"], ["ok"]]
+    expect send("a", "budgets") == ["hub root power=400/500 bandwidth=0/480000", "ok"]
+  })
+}
+
 test "bad arguments and blank lines leave the connection open" with scenarios {
   with_server(() => {
-    expect send("a", "plug 1\n\r\npoll 3\r") == ["err bad-arguments", "err no-such-port"]
+    expect send("a", "plug 1\n\r\npoll 4\r") == ["err bad-arguments", "err no-such-port"]
   })
 }
 
@@ -72,7 +86,7 @@ test "a line that isn't a command closes the connection" with scenarios {
 
 test "a shutdown doesn't wait for an idle caller" with scenarios {
   with_server(() => {
-    expect send("a", "poll 3") == ["err no-such-port"]
+    expect send("a", "poll 4") == ["err no-such-port"]
     since = checkpoint()
     send_sigterm()
     expect since.exit_codes() == [0]

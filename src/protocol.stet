@@ -10,7 +10,7 @@ pub type Request = change(Change) | query(Query)
 
 pub type Change = plug(PortPath, Model) | unplug(PortPath) | configure(Handle) | unconfigure(Handle)
 
-pub type Query = poll(PortPath) | poll_all | events(after: Stamp?) | ping(Handle)
+pub type Query = poll(PortPath) | poll_all | budgets | events(after: Stamp?) | ping(Handle)
 
 pub fn parse(line: [u8], run: Run) -> Request {
   words = (line.utf8() else fail Refusal.unknown_command).words().list()
@@ -26,6 +26,8 @@ pub fn parse(line: [u8], run: Run) -> Request {
     "unconfigure" => :change(:unconfigure(run.parse_handle(only(arguments))))
     "poll" if arguments.is_empty() => :query(:poll_all)
     "poll" => :query(:poll(parse_path(only(arguments))))
+    "budgets" if arguments.is_empty() => :query(:budgets)
+    "budgets" => fail Refusal.bad_arguments
     "events" if arguments.is_empty() => :query(:events(none))
     "events" => :query(:events(run.parse_stamp(only(arguments))))
     "ping" => :query(:ping(run.parse_handle(only(arguments))))
@@ -58,7 +60,10 @@ fn parse_model(kind: Str, words: [Str]) -> Model {
 }
 
 fn take_hub(edit settings: Map<Text, Amount>) -> Hub? {
-  Hub { ports: try PortNumber.of(try settings.swap_remove("ports")) }
+  ports = try PortNumber.of(try settings.swap_remove("ports"))
+  power = try settings.swap_remove("max-power")
+  bandwidth = try settings.swap_remove("max-bandwidth")
+  Hub { ports, budget: Amounts { power, bandwidth } }
 }
 
 // Reads words such as `power=100`.

@@ -20,10 +20,12 @@ test "a command with the wrong arguments is refused" {
     "plug 1 peripheral power=1 power=1",
     "plug 1 peripheral color=1",
     "plug 1 peripheral ports=2",
-    "plug 1 hub",
-    "plug 1 hub ports=0",
-    "plug 1 hub ports=17",
+    "plug 1 hub max-power=1 max-bandwidth=1",
+    "plug 1 hub ports=2 max-power=1",
+    "plug 1 hub ports=0 max-power=1 max-bandwidth=1",
+    "plug 1 hub ports=17 max-power=1 max-bandwidth=1",
     "poll 1 2",
+    "budgets 1",
     "unplug",
     "events 7",
   )

@@ -1,4 +1,6 @@
 // Why a command wasn't carried out. README.md explains each case to callers.
+import ./hardware { Resource }
+import ./paths { PortPath }
 
 pub type Refusal =
   | unknown_command
@@ -9,7 +11,24 @@ pub type Refusal =
   | rig_full
   | too_deep
   | gone
+  | over_budget(hub: PortPath, resource: Resource)
   | bad_stamp
   | events_lost
 
-pub fn Refusal.reply(self) -> Text { "err {@name.replace("_", "-")}\n" }
+pub fn Refusal.reply(self) -> Text {
+  reason: Text = match self {
+    :unknown_command => "unknown-command"
+    :bad_arguments => "bad-arguments"
+    :no_such_port => "no-such-port"
+    :occupied => "occupied"
+    :empty => "empty"
+    :rig_full => "rig-full"
+    :too_deep => "too-deep"
+    :gone => "gone"
+    :over_budget(hub, resource) => "over-budget {paths.text(hub)} {resource.name}"
+    :bad_stamp => "bad-stamp"
+    :events_lost => "events-lost"
+  }
+
+  "err {reason}\n"
+}

@@ -2,7 +2,7 @@
 // rig stays as it was.
 import shared_state { SharedState, Table, Visitor }
 import ./bus { Bus, Handle }
-import ./hardware { Model, PortNumber }
+import ./hardware { Hub, Model, PortNumber }
 import ./journal { Journal }
 import ./paths { PortPath }
 import ./refusal { Refusal }
@@ -15,13 +15,13 @@ pub data Port { plugged: Model? = none }
 
 pub type Rig {
   ports: Table<PortPath, Port> = Table(),
-  pub readonly bus: Bus = Bus(),
+  pub readonly bus: Bus,
   pub readonly journal: Journal = Journal(),
 }
 
-pub fn Rig.new(root_ports: PortNumber) -> Rig {
-  var rig = Rig {}
-  for number in 1..=root_ports { rig.ports.put([number], Port {}) }
+pub fn Rig.new(root: Hub) -> Rig {
+  var rig = Rig { bus: Bus(root.budget) }
+  for number in 1..=root.ports { rig.ports.put([number], Port {}) }
 
   rig
 }
@@ -31,9 +31,7 @@ fn Rig.visit_tables(edit self, edit visitor: Visitor) {
   @journal.visit_tables(edit visitor)
 }
 
-pub fn new_shared(root_ports: PortNumber) -> SharedState<Rig> {
-  shared_state.new(Rig(root_ports), Rig.visit_tables)
-}
+pub fn new_shared(root: Hub) -> SharedState<Rig> { shared_state.new(Rig(root), Rig.visit_tables) }
 
 // Returns the path of every port, with each hub's own port just ahead of those below it.
 pub fn Rig.port_paths(self) -> List<PortPath> { @ports.keys().sorted() }

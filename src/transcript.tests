@@ -1,14 +1,16 @@
 // Lets a test talk to a rig as a caller would, with no server in between.
 import ./commands
+import ./hardware { Amounts, Hub }
 import ./protocol
 import ./rig { Rig }
 import ./tokens { Run }
 
 const run = Run { tag: "5e1f09c2" }
+const root = Hub { ports: 4, budget: Amounts { power: 1000, bandwidth: 1000 } }
 
 pub data Caller { rig: Rig }
 
-pub fn Caller.new() -> Caller { Caller { rig: Rig(4) } }
+pub fn Caller.new() -> Caller { Caller { rig: Rig(root) } }
 
 // Returns the lines of the reply. Tokens are written without the run's tag, both here and in
 // `line`, as in `h1` and `s1`.
