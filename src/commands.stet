@@ -15,6 +15,7 @@ pub fn apply(edit rig: Rig, change: Change, run: Run) -> Text {
     :unplug(path) => rig.unplug(path)
     :configure(handle) => rig.configure(handle)
     :unconfigure(handle) => rig.unconfigure(handle)
+    :clear(path, seen, flags) => rig.clear(path, seen, flags)
   }
 
   event_lines(rig, before, run) + "ok\n"
@@ -23,7 +24,14 @@ pub fn apply(edit rig: Rig, change: Change, run: Run) -> Text {
 pub fn answer(rig: Rig, query: Query, run: Run) -> Text {
   lines = match query {
     :poll(path) => port_line(rig, path, run)
-    :poll_all => rig.port_paths().map(path => port_line(rig, path, run)).join("")
+    :poll_all => port_lines(rig, rig.port_paths(), run)
+    :changes => {
+      port_lines(
+        rig,
+        rig.port_paths().filter(path => not rig.journal.flags_up(path).is_empty()),
+        run,
+      )
+    }
     :budgets => budget_lines(rig.bus)
     :events(after) => event_lines(rig, after else rig.journal.horizon(), run)
     :ping(handle) => {
@@ -45,9 +53,15 @@ fn event_line(event: Event, run: Run) -> Text {
   line + "\n"
 }
 
+fn port_lines(rig: Rig, ports: [PortPath], run: Run) -> Text {
+  ports.map(path => port_line(rig, path, run)).join("")
+}
+
 fn port_line(rig: Rig, path: PortPath, run: Run) -> Text {
   plugged = rig.port(path).plugged?.kind() else "none"
-  var line = "port {paths.text(path)} plugged={plugged}"
+  flags = rig.journal.flags_up(path).map(flag => flag.name)
+  var line = "port {paths.text(path)} stamp={run.stamp_text(rig.journal.port_stamp(path))}"
+  line.add(" flags={if flags.is_empty() { "none" } else { flags.join(",") }} plugged={plugged}")
   if rig.bus.device_at(path) is some(device) {
     line.add(
       " handle={run.handle_text(device.handle)} configured={yes_or_no(device.is_configured)}"

@@ -96,3 +96,42 @@ test "a device has to fit the budget of every hub above it" {
   expect caller.send("configure h6") == ["err over-budget root power"]
   caller.set_up([each("unconfigure h5", "unconfigure h1", "unplug 1.1"), "configure h6"])
 }
+
+test "an unplug and replug between polls is visible, even if another caller clears the flag" {
+  var caller = Caller()
+  caller.set_up(["plug 1 peripheral", "clear 1 s2"])
+  expect caller.fields("1", "stamp flags handle") == "s2 none h1"
+
+  caller.set_up(["unplug 1", "plug 1 peripheral"])
+  expect caller.fields("1", "stamp flags handle") == "s6 connection h2"
+  expect caller.fields("1", "flags") == "connection"
+
+  caller.set_up(["clear 1 s6 connection"])
+  expect caller.fields("1", "stamp flags handle") == "s6 none h2"
+}
+
+test "a replug between a poll and its clear stays flagged" {
+  var caller = Caller()
+  caller.set_up(["plug 1 peripheral"])
+  seen = caller.fields("1", "stamp")
+  caller.set_up(["unplug 1", "plug 1 peripheral", "clear 1 {seen}"])
+  expect caller.fields("1", "flags") == "connection"
+  expect caller.send("clear 1 s7") == ["err bad-stamp"]
+  expect caller.send("clear 5 s6") == ["err no-such-port"]
+}
+
+test "changes lists just the flagged ports, even where a device has come and gone" {
+  var caller = Caller()
+  caller.set_up(["plug 3 peripheral", "unplug 3", "plug 1 peripheral", "clear 1 s6"])
+  expect caller.send("changes").map(line => line.words().list().first_items(4).join(" "))
+    == ["port 3 stamp=s4 flags=connection", "ok"]
+}
+
+test "a hub's ports keep their flags while it's dead, and a new hub's start with none" {
+  var caller = with_tree()
+  caller.set_up(["unconfigure h1"])
+  expect caller.fields("1.1.2", "flags handle") == "connection -"
+
+  caller.set_up(["unplug 1", "plug 1 {hub}"])
+  expect caller.fields("1.1", "stamp flags") == "s0 none"
+}

@@ -68,6 +68,17 @@ test "callers that configure at once can't overdraw a hub" with scenarios {
   })
 }
 
+test "a clear that races with a replug never hides it" with scenarios {
+  with_server(() => {
+    _ = plug("1 peripheral")
+    seen = field("1", "stamp") else panic("a port has a stamp")
+    lines: List<Text> = ["clear 1 {seen}", "unplug 1\nplug 1 peripheral"]
+    replies = simulate(only: [], () => tasks.map_index(2, i => send("{i}", lines[i])))
+    expect replies.all(reply => reply.last() == "ok")
+    expect field("1", "flags") == "connection"
+  })
+}
+
 test "bad arguments and blank lines leave the connection open" with scenarios {
   with_server(() => {
     expect send("a", "plug 1\n\r\npoll 4\r") == ["err bad-arguments", "err no-such-port"]

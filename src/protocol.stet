@@ -1,16 +1,27 @@
 // Parses a caller's line.
 import ./bus { Handle }
 import ./hardware { Amount, Amounts, Hub, Model, PortNumber }
-import ./journal { Stamp }
+import ./journal { Flag, Stamp }
 import ./paths { PortPath }
 import ./refusal { Refusal }
 import ./tokens { Run }
 
 pub type Request = change(Change) | query(Query)
 
-pub type Change = plug(PortPath, Model) | unplug(PortPath) | configure(Handle) | unconfigure(Handle)
+pub type Change =
+  | plug(PortPath, Model)
+  | unplug(PortPath)
+  | configure(Handle)
+  | unconfigure(Handle)
+  | clear(path: PortPath, seen: Stamp, flags: List<Flag>)
 
-pub type Query = poll(PortPath) | poll_all | budgets | events(after: Stamp?) | ping(Handle)
+pub type Query =
+  | poll(PortPath)
+  | poll_all
+  | changes
+  | budgets
+  | events(after: Stamp?)
+  | ping(Handle)
 
 pub fn parse(line: [u8], run: Run) -> Request {
   words = (line.utf8() else fail Refusal.unknown_command).words().list()
@@ -24,10 +35,15 @@ pub fn parse(line: [u8], run: Run) -> Request {
     "unplug" => :change(:unplug(parse_path(only(arguments))))
     "configure" => :change(:configure(run.parse_handle(only(arguments))))
     "unconfigure" => :change(:unconfigure(run.parse_handle(only(arguments))))
+    "clear" => {
+      [port, stamp, ..] = arguments else fail Refusal.bad_arguments
+      :change(:clear(parse_path(port), run.parse_stamp(stamp), parse_flags(arguments[2..])))
+    }
     "poll" if arguments.is_empty() => :query(:poll_all)
     "poll" => :query(:poll(parse_path(only(arguments))))
-    "budgets" if arguments.is_empty() => :query(:budgets)
-    "budgets" => fail Refusal.bad_arguments
+    "changes" | "budgets" if not arguments.is_empty() => fail Refusal.bad_arguments
+    "changes" => :query(:changes)
+    "budgets" => :query(:budgets)
     "events" if arguments.is_empty() => :query(:events(none))
     "events" => :query(:events(run.parse_stamp(only(arguments))))
     "ping" => :query(:ping(run.parse_handle(only(arguments))))
@@ -41,6 +57,12 @@ fn only(arguments: [Str]) -> Str {
 }
 
 fn parse_path(word: Str) -> PortPath { paths.parse(word) else fail Refusal.bad_arguments }
+
+// Naming no flags means all of them.
+fn parse_flags(words: [Str]) -> List<Flag> {
+  if words.is_empty() { return copy Flag.all[..] }
+  words.map(word => Flag.from_name(word) else fail Refusal.bad_arguments)
+}
 
 fn parse_model(kind: Str, words: [Str]) -> Model {
   var settings = parse_settings(words)

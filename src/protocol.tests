@@ -26,6 +26,8 @@ test "a command with the wrong arguments is refused" {
     "plug 1 hub ports=17 max-power=1 max-bandwidth=1",
     "poll 1 2",
     "budgets 1",
+    "clear 1",
+    "clear 1 s1-5e1f09c2 everything",
     "unplug",
     "events 7",
   )

@@ -3,7 +3,7 @@
 import shared_state { SharedState, Table, Visitor }
 import ./bus { Bus, Handle }
 import ./hardware { Hub, Model, PortNumber }
-import ./journal { Journal }
+import ./journal { Flag, Journal, Stamp }
 import ./paths { PortPath }
 import ./refusal { Refusal }
 
@@ -39,6 +39,8 @@ pub fn Rig.port_paths(self) -> List<PortPath> { @ports.keys().sorted() }
 pub fn Rig.port(self, path: PortPath) -> Port { @ports.get(path) else fail Refusal.no_such_port }
 
 pub fn Rig.plug(edit self, path: PortPath, model: Model) {
+  claim if succeeds { @shows_change(path, old @journal.last_stamp) }
+
   if @port(path).plugged is not none { fail Refusal.occupied }
   if model.hub is not none and path.size >= paths.max_depth { fail Refusal.too_deep }
   if @ports.count((_, port) => port.plugged is not none) >= max_devices { fail Refusal.rig_full }
@@ -52,13 +54,32 @@ pub fn Rig.plug(edit self, path: PortPath, model: Model) {
 
 // A hub takes its ports with it, and everything that's plugged into them.
 pub fn Rig.unplug(edit self, path: PortPath) {
+  claim if succeeds { @shows_change(path, old @journal.last_stamp) }
+  claim if succeeds {
+    @bus.devices == (old @bus.devices).filter(device => not path.is_prefix_of(device.path))
+  }
+
   if @port(path).plugged is none { fail Refusal.empty }
 
   @disconnect(path)
-  for port in @ports.keys_where((port, _) => paths.is_below(port, path)) { @ports.remove(port) }
+  for port in @ports.keys_where((port, _) => paths.is_below(port, path)) {
+    @ports.remove(port)
+    @journal.forget_port(port)
+  }
 
   @ports.at_to_edit(path).plugged = none
   @journal.record(path, :unplugged)
+}
+
+// **Visibility.** A caller who last polled at `seen` finds the port's connection flag up, and can't
+// clear it with that stamp.
+spec fn Rig.shows_change(self, path: PortPath, seen: Stamp) -> Bool {
+  @journal.raised_at(path, :connection) is some(stamp) and stamp > seen
+}
+
+pub fn Rig.clear(edit self, path: PortPath, seen: Stamp, flags: [Flag]) {
+  _ = @port(path)
+  for flag in flags { @journal.clear(path, flag, seen) }
 }
 
 // Configuring a hub powers its ports, so the devices in them appear.
@@ -83,6 +104,8 @@ fn ports_of(path: PortPath, model: Model) -> List<PortPath> {
 
 // Makes a port's device appear on the bus or vanish from it, to match the state of the port.
 fn Rig.settle(edit self, path: PortPath) {
+  claim @journal.follows(old @journal)
+
   if @bus.supplies(path) and @ports.at(path).plugged is some(model) {
     if @bus.device_at(path) is none { @journal.record(path, :appeared, @bus.connect(path, model)) }
   } else {
@@ -91,5 +114,11 @@ fn Rig.settle(edit self, path: PortPath) {
 }
 
 fn Rig.disconnect(edit self, path: PortPath) {
-  for device in @bus.disconnect(path) { @journal.record(device.path, :vanished, device.handle) }
+  claim @journal.follows(old @journal)
+
+  for device in @bus.disconnect(path) {
+    invariant @journal.follows(old @journal)
+
+    @journal.record(device.path, :vanished, device.handle)
+  }
 }

@@ -27,6 +27,14 @@ pub fn Caller.events_of(edit self, line: Str) -> List<Text> {
   reply[..reply.size - 1].map(event => event.words().list()[2..].join(" "))
 }
 
+// Polls a port, and returns the values of the named fields, with `-` for one that's missing.
+pub fn Caller.fields(edit self, port: Str, names: Str) -> Text {
+  words = @send("poll {port}")[0].words().map(word => "{word}")
+  names.words()
+    .map(name => words.filter_map(word => word.strip_prefix("{name}=")).first() else "-")
+    .join(" ")
+}
+
 // Sends lines that all have to succeed.
 pub fn Caller.set_up(edit self, lines: [Str]) {
   for line in lines {
