@@ -1,5 +1,5 @@
 // Carries out a request on the rig, and words the reply.
-import ./bus { Bus }
+import ./bus { Bus, Device }
 import ./hardware { Amounts }
 import ./journal { Event, Stamp }
 import ./paths { PortPath }
@@ -13,6 +13,9 @@ pub fn apply(edit rig: Rig, change: Change, run: Run) -> Text {
   match change {
     :plug(path, model) => rig.plug(path, model)
     :unplug(path) => rig.unplug(path)
+    :switch(path, is_on) => rig.switch(path, is_on)
+    :short(path) => rig.set_short(path, true)
+    :repair(path) => rig.set_short(path, false)
     :configure(handle) => rig.configure(handle)
     :unconfigure(handle) => rig.unconfigure(handle)
     :clear(path, seen, flags) => rig.clear(path, seen, flags)
@@ -58,17 +61,22 @@ fn port_lines(rig: Rig, ports: [PortPath], run: Run) -> Text {
 }
 
 fn port_line(rig: Rig, path: PortPath, run: Run) -> Text {
-  plugged = rig.port(path).plugged?.kind() else "none"
+  port = rig.port(path)
   flags = rig.journal.flags_up(path).map(flag => flag.name)
   var line = "port {paths.text(path)} stamp={run.stamp_text(rig.journal.port_stamp(path))}"
-  line.add(" flags={if flags.is_empty() { "none" } else { flags.join(",") }} plugged={plugged}")
-  if rig.bus.device_at(path) is some(device) {
-    line.add(
-      " handle={run.handle_text(device.handle)} configured={yes_or_no(device.is_configured)}"
-    )
-  }
-
+  line.add(" flags={if flags.is_empty() { "none" } else { flags.join(",") }}")
+  line.add(" switch={if port.is_switched_on { "on" } else { "off" }}")
+  line.add(" short={yes_or_no(port.is_shorted)} plugged={port.plugged?.kind() else "none"}")
+  if rig.bus.device_at(path) is some(device) { line.add(device_fields(device, run)) }
   line + "\n"
+}
+
+fn device_fields(device: Device, run: Run) -> Text {
+  needs = device.model.needs
+  var fields =
+    " handle={run.handle_text(device.handle)} power={needs.power} bandwidth={needs.bandwidth}"
+  if device.model.hub is some(hub) { fields.add(" ports={hub.ports}") }
+  fields + " configured={yes_or_no(device.is_configured)}"
 }
 
 fn budget_lines(bus: Bus) -> Text {

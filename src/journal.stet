@@ -9,7 +9,7 @@ const max_events = 10_000
 // Events are numbered from 1, so the stamp 0 comes before them all.
 pub type Stamp = Size
 
-pub type Flag = connection
+pub type Flag = connection | overcurrent
 
 // Every event raises a flag on its port.
 pub table Happening | flag: Flag {
@@ -17,6 +17,7 @@ pub table Happening | flag: Flag {
   unplugged         | :connection
   appeared          | :connection
   vanished          | :connection
+  tripped           | :overcurrent
 }
 
 pub data Event { stamp: Stamp, path: PortPath, happening: Happening, handle: Handle? = none }

@@ -11,6 +11,9 @@ pub type Request = change(Change) | query(Query)
 pub type Change =
   | plug(PortPath, Model)
   | unplug(PortPath)
+  | switch(path: PortPath, is_on: Bool)
+  | short(PortPath)
+  | repair(PortPath)
   | configure(Handle)
   | unconfigure(Handle)
   | clear(path: PortPath, seen: Stamp, flags: List<Flag>)
@@ -33,6 +36,13 @@ pub fn parse(line: [u8], run: Run) -> Request {
       :change(:plug(parse_path(port), parse_model(kind, arguments[2..])))
     }
     "unplug" => :change(:unplug(parse_path(only(arguments))))
+    "switch" => match arguments {
+      [port, "on"] => :change(:switch(parse_path(port), true))
+      [port, "off"] => :change(:switch(parse_path(port), false))
+      else => fail Refusal.bad_arguments
+    }
+    "short" => :change(:short(parse_path(only(arguments))))
+    "repair" => :change(:repair(parse_path(only(arguments))))
     "configure" => :change(:configure(run.parse_handle(only(arguments))))
     "unconfigure" => :change(:unconfigure(run.parse_handle(only(arguments))))
     "clear" => {

@@ -28,6 +28,8 @@ test "a command with the wrong arguments is refused" {
     "budgets 1",
     "clear 1",
     "clear 1 s1-5e1f09c2 everything",
+    "switch 1",
+    "switch 1 maybe",
     "unplug",
     "events 7",
   )

@@ -11,7 +11,7 @@ const max_devices = 1024
 
 pub shared port SharedRig = SharedState<Rig>
 
-pub data Port { plugged: Model? = none }
+pub data Port { plugged: Model? = none, is_switched_on: Bool = true, is_shorted: Bool = false }
 
 pub type Rig {
   ports: Table<PortPath, Port> = Table(),
@@ -37,6 +37,10 @@ pub fn new_shared(root: Hub) -> SharedState<Rig> { shared_state.new(Rig(root), R
 pub fn Rig.port_paths(self) -> List<PortPath> { @ports.keys().sorted() }
 
 pub fn Rig.port(self, path: PortPath) -> Port { @ports.get(path) else fail Refusal.no_such_port }
+
+fn Rig.port_to_edit(edit self, path: PortPath) -> edit Port fails Refusal {
+  @ports.get_to_edit(path) else fail Refusal.no_such_port
+}
 
 pub fn Rig.plug(edit self, path: PortPath, model: Model) {
   claim if succeeds { @shows_change(path, old @journal.last_stamp) }
@@ -82,6 +86,17 @@ pub fn Rig.clear(edit self, path: PortPath, seen: Stamp, flags: [Flag]) {
   for flag in flags { @journal.clear(path, flag, seen) }
 }
 
+pub fn Rig.switch(edit self, path: PortPath, is_on: Bool) {
+  @port_to_edit(path).is_switched_on = is_on
+  @settle(path)
+}
+
+// The fault is in the port, so it outlasts whatever is plugged in.
+pub fn Rig.set_short(edit self, path: PortPath, is_shorted: Bool) {
+  @port_to_edit(path).is_shorted = is_shorted
+  @settle(path)
+}
+
 // Configuring a hub powers its ports, so the devices in them appear.
 pub fn Rig.configure(edit self, handle: Handle) {
   @bus.configure(handle)
@@ -102,11 +117,21 @@ fn ports_of(path: PortPath, model: Model) -> List<PortPath> {
   List.filled_by(hub.ports, at => path + [PortNumber(at + 1)])
 }
 
-// Makes a port's device appear on the bus or vanish from it, to match the state of the port.
+fn Rig.has_power(self, path: PortPath) -> Bool {
+  @ports.at(path).is_switched_on and @bus.supplies(path)
+}
+
+// Works out what follows from the state of a port. A short trips its switch as soon as there's
+// power, and its device appears on the bus or vanishes from it.
 fn Rig.settle(edit self, path: PortPath) {
   claim @journal.follows(old @journal)
 
-  if @bus.supplies(path) and @ports.at(path).plugged is some(model) {
+  if @has_power(path) and @ports.at(path).is_shorted {
+    @ports.at_to_edit(path).is_switched_on = false
+    @journal.record(path, :tripped)
+  }
+
+  if @has_power(path) and @ports.at(path).plugged is some(model) {
     if @bus.device_at(path) is none { @journal.record(path, :appeared, @bus.connect(path, model)) }
   } else {
     @disconnect(path)
