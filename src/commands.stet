@@ -8,7 +8,7 @@ import ./rig { Rig }
 import ./tokens { Run }
 
 // The reply lists the events that the change caused.
-pub fn apply(edit rig: Rig, change: Change, run: Run) -> Text {
+pub fn apply(edit rig: Rig, change: Change, run: Run, now: MonotonicTime) -> Text {
   before = rig.journal.last_stamp
   match change {
     :plug(path, model) => rig.plug(path, model)
@@ -16,6 +16,7 @@ pub fn apply(edit rig: Rig, change: Change, run: Run) -> Text {
     :switch(path, is_on) => rig.switch(path, is_on)
     :short(path) => rig.set_short(path, true)
     :repair(path) => rig.set_short(path, false)
+    :bounce(path, count, gap_ms) => rig.bounce(path, count, gap_ms, now)
     :configure(handle) => rig.configure(handle)
     :unconfigure(handle) => rig.unconfigure(handle)
     :clear(path, seen, flags) => rig.clear(path, seen, flags)

@@ -1,7 +1,7 @@
 // These tests run the real main on a simulated network and clock, so a wait takes no time and a
 // race can be repeated.
 import tasks
-import server/scenarios { checkpoint, close, kill, send_sigterm, start, write_bytes }
+import server/scenarios { checkpoint, close, kill, send_sigterm, start, wait, write_bytes }
 
 fn with_server(scenario: fn()) {
   scenarios.run(
@@ -76,6 +76,20 @@ test "a clear that races with a replug never hides it" with scenarios {
     replies = simulate(only: [], () => tasks.map_index(2, i => send("{i}", lines[i])))
     expect replies.all(reply => reply.last() == "ok")
     expect field("1", "flags") == "connection"
+  })
+}
+
+test "a contact bounces by the clock, with no caller connected" with scenarios {
+  with_server(() => {
+    first_handle = plug("1 peripheral")
+    expect send("bench", "bounce 1 2 5000").last() == "ok"
+    expect field("1", "handle") is none
+    close("bench")
+    close("driver")
+
+    wait(16s)
+    expect send("driver", "ping {first_handle}") == ["err gone"]
+    expect field("1", "handle")?.starts_with("h3-") == true
   })
 }
 

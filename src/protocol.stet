@@ -1,4 +1,5 @@
 // Parses a caller's line.
+import ./bounces { BounceCount, GapMs }
 import ./bus { Handle }
 import ./hardware { Amount, Amounts, Hub, Model, PortNumber }
 import ./journal { Flag, Stamp }
@@ -14,6 +15,7 @@ pub type Change =
   | switch(path: PortPath, is_on: Bool)
   | short(PortPath)
   | repair(PortPath)
+  | bounce(PortPath, BounceCount, GapMs)
   | configure(Handle)
   | unconfigure(Handle)
   | clear(path: PortPath, seen: Stamp, flags: List<Flag>)
@@ -43,6 +45,7 @@ pub fn parse(line: [u8], run: Run) -> Request {
     }
     "short" => :change(:short(parse_path(only(arguments))))
     "repair" => :change(:repair(parse_path(only(arguments))))
+    "bounce" => :change(parse_bounce(arguments) else fail Refusal.bad_arguments)
     "configure" => :change(:configure(run.parse_handle(only(arguments))))
     "unconfigure" => :change(:unconfigure(run.parse_handle(only(arguments))))
     "clear" => {
@@ -67,6 +70,15 @@ fn only(arguments: [Str]) -> Str {
 }
 
 fn parse_path(word: Str) -> PortPath { paths.parse(word) else fail Refusal.bad_arguments }
+
+fn parse_bounce(arguments: [Str]) -> Change? {
+  [port, count, gap_ms] = arguments else return none
+  :bounce(
+    try paths.parse(port),
+    try BounceCount.of(try count.parse_digits(10)),
+    try GapMs.of(try gap_ms.parse_digits(10)),
+  )
+}
 
 // Naming no flags means all of them.
 fn parse_flags(words: [Str]) -> List<Flag> {

@@ -30,6 +30,11 @@ test "a command with the wrong arguments is refused" {
     "clear 1 s1-5e1f09c2 everything",
     "switch 1",
     "switch 1 maybe",
+    "bounce 1 3",
+    "bounce 1 0 10",
+    "bounce 1 51 10",
+    "bounce 1 3 0",
+    "bounce 1 3 60001",
     "unplug",
     "events 7",
   )

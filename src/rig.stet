@@ -1,6 +1,7 @@
 // The rig that all connections share. A change runs on a draft, so if it's refused or panics, the
 // rig stays as it was.
 import shared_state { SharedState, Table, Visitor }
+import ./bounces { BounceCount, Bounces, GapMs }
 import ./bus { Bus, Handle }
 import ./hardware { Hub, Model, PortNumber }
 import ./journal { Flag, Journal, Stamp }
@@ -15,6 +16,7 @@ pub data Port { plugged: Model? = none, is_switched_on: Bool = true, is_shorted:
 
 pub type Rig {
   ports: Table<PortPath, Port> = Table(),
+  bounces: Bounces = Bounces(),
   pub readonly bus: Bus,
   pub readonly journal: Journal = Journal(),
 }
@@ -28,6 +30,7 @@ pub fn Rig.new(root: Hub) -> Rig {
 
 fn Rig.visit_tables(edit self, edit visitor: Visitor) {
   @ports.visit(edit visitor)
+  @bounces.visit_tables(edit visitor)
   @journal.visit_tables(edit visitor)
 }
 
@@ -68,10 +71,12 @@ pub fn Rig.unplug(edit self, path: PortPath) {
   @disconnect(path)
   for port in @ports.keys_where((port, _) => paths.is_below(port, path)) {
     @ports.remove(port)
+    @bounces.stop(port)
     @journal.forget_port(port)
   }
 
   @ports.at_to_edit(path).plugged = none
+  @bounces.stop(path)
   @journal.record(path, :unplugged)
 }
 
@@ -95,6 +100,26 @@ pub fn Rig.switch(edit self, path: PortPath, is_on: Bool) {
 pub fn Rig.set_short(edit self, path: PortPath, is_shorted: Bool) {
   @port_to_edit(path).is_shorted = is_shorted
   @settle(path)
+}
+
+pub fn Rig.bounce(
+  edit self,
+  path: PortPath,
+  count: BounceCount,
+  gap_ms: GapMs,
+  now: MonotonicTime,
+) {
+  if @port(path).plugged is none { fail Refusal.empty }
+  @bounces.start(path, count, gap_ms, now)
+  @settle(path)
+}
+
+pub fn Rig.is_behind(self, now: MonotonicTime) -> Bool { @bounces.has_due_edge(now) }
+
+// Plays out the bounces up to `now`. Nobody can see the rig between requests, so doing this ahead
+// of each one is as good as a timer.
+pub fn Rig.catch_up(edit self, now: MonotonicTime) {
+  while @bounces.take_due_edge(now) is some(path) { @settle(path) }
 }
 
 // Configuring a hub powers its ports, so the devices in them appear.
@@ -131,7 +156,7 @@ fn Rig.settle(edit self, path: PortPath) {
     @journal.record(path, :tripped)
   }
 
-  if @has_power(path) and @ports.at(path).plugged is some(model) {
+  if @has_power(path) and not @bounces.is_open(path) and @ports.at(path).plugged is some(model) {
     if @bus.device_at(path) is none { @journal.record(path, :appeared, @bus.connect(path, model)) }
   } else {
     @disconnect(path)

@@ -32,9 +32,15 @@ pub fn handle_connection(edit connection: listener.Connection, run: Run) {
 }
 
 fn carry_out(request: Request, run: Run) -> Text {
+  // This is a change of its own, so that it's kept even if the request is refused.
+  now = Clock.monotonic()
+  if shared_state.read(SharedRig, rig => rig.is_behind(now)) {
+    shared_state.change(SharedRig, (rig, _) => rig.catch_up(now))
+  }
+
   match request {
     :change(change) => {
-      shared_state.change(SharedRig, (rig, _) => commands.apply(edit rig, change, run))
+      shared_state.change(SharedRig, (rig, _) => commands.apply(edit rig, change, run, now))
     }
     :query(query) => shared_state.read(SharedRig, rig => commands.answer(rig, query, run))
   }

@@ -8,7 +8,7 @@ import ./tokens { Run }
 const run = Run { tag: "5e1f09c2" }
 const root = Hub { ports: 4, budget: Amounts { power: 1000, bandwidth: 1000 } }
 
-pub data Caller { rig: Rig }
+pub data Caller { rig: Rig, now: MonotonicTime = MonotonicTime.distant_past() }
 
 pub fn Caller.new() -> Caller { Caller { rig: Rig(root) } }
 
@@ -42,9 +42,17 @@ pub fn Caller.set_up(edit self, lines: [Str]) {
   }
 }
 
+// Lets time pass, and returns the events that it brings.
+pub fn Caller.wait(edit self, time: Duration) -> List<Text> {
+  before = @rig.journal.last_stamp
+  @now += time
+  @rig.catch_up(@now)
+  @events_of("events s{before}")
+}
+
 fn Caller.carry_out(edit self, line: Str) -> Text {
   match protocol.parse(line, run) {
-    :change(change) => commands.apply(edit @rig, change, run)
+    :change(change) => commands.apply(edit @rig, change, run, @now)
     :query(query) => commands.answer(@rig, query, run)
   }
 }
