@@ -6,7 +6,16 @@ import ./refusal { Refusal }
 // Names one device, from when it appears on the bus until it vanishes.
 pub type Handle = Size
 
-pub data Device { handle: Handle, path: PortPath, model: Model, is_configured: Bool = false }
+// A configured device keeps its share of the budgets while it's suspended or asleep, so that waking
+// can't overdraw them.
+pub data Device {
+  handle: Handle,
+  path: PortPath,
+  model: Model,
+  is_configured: Bool = false,
+  is_suspended: Bool = false,  // The driver has suspended the branch that starts here.
+  is_asleep: Bool = false,
+}
 
 // The devices are in the order that they appeared.
 pub type Bus {
@@ -189,6 +198,23 @@ pub fn Bus.unconfigure(edit self, handle: Handle) {
   }
 
   @devices[at].is_configured = false
+}
+
+// Returns the suspended devices at `path` and above it, from the root down.
+pub fn Bus.suspended_on_way_to(self, path: PortPath) -> List<Device> {
+  @devices.filter(device => device.is_suspended and is_within(path, device.path))
+}
+
+// Returns whether that changed anything.
+pub fn Bus.set_suspended(edit self, handle: Handle, is_suspended: Bool) -> Bool {
+  at = @index_of(handle)
+  replace(edit @devices[at].is_suspended, is_suspended) != is_suspended
+}
+
+// Returns whether that changed anything.
+pub fn Bus.set_asleep(edit self, handle: Handle, is_asleep: Bool) -> Bool {
+  at = @index_of(handle)
+  replace(edit @devices[at].is_asleep, is_asleep) != is_asleep
 }
 
 fn Bus.index_of(self, handle: Handle) -> Size {

@@ -17,8 +17,12 @@ pub fn apply(edit rig: Rig, change: Change, run: Run, now: MonotonicTime) -> Tex
     :short(path) => rig.set_short(path, true)
     :repair(path) => rig.set_short(path, false)
     :bounce(path, count, gap_ms) => rig.bounce(path, count, gap_ms, now)
+    :sleep(path) => rig.sleep(path)
+    :wake(path) => rig.wake(path)
     :configure(handle) => rig.configure(handle)
     :unconfigure(handle) => rig.unconfigure(handle)
+    :suspend(handle) => rig.suspend(handle)
+    :resume(handle) => rig.resume(handle)
     :clear(path, seen, flags) => rig.clear(path, seen, flags)
   }
 
@@ -39,7 +43,7 @@ pub fn answer(rig: Rig, query: Query, run: Run) -> Text {
     :budgets => budget_lines(rig.bus)
     :events(after) => event_lines(rig, after else rig.journal.horizon(), run)
     :ping(handle) => {
-      _ = rig.bus.device(handle)
+      _ = rig.reach(handle)
       ""
     }
   }
@@ -68,16 +72,19 @@ fn port_line(rig: Rig, path: PortPath, run: Run) -> Text {
   line.add(" flags={if flags.is_empty() { "none" } else { flags.join(",") }}")
   line.add(" switch={if port.is_switched_on { "on" } else { "off" }}")
   line.add(" short={yes_or_no(port.is_shorted)} plugged={port.plugged?.kind() else "none"}")
-  if rig.bus.device_at(path) is some(device) { line.add(device_fields(device, run)) }
+  if rig.bus.device_at(path) is some(device) { line.add(device_fields(rig.bus, device, run)) }
   line + "\n"
 }
 
-fn device_fields(device: Device, run: Run) -> Text {
+fn device_fields(bus: Bus, device: Device, run: Run) -> Text {
   needs = device.model.needs
   var fields =
     " handle={run.handle_text(device.handle)} power={needs.power} bandwidth={needs.bandwidth}"
   if device.model.hub is some(hub) { fields.add(" ports={hub.ports}") }
-  fields + " configured={yes_or_no(device.is_configured)}"
+  is_below_suspended = not bus.suspended_on_way_to(device.path).is_empty()
+  suspended = if device.is_suspended { "yes" } else if is_below_suspended { "above" } else { "no" }
+  fields.add(" configured={yes_or_no(device.is_configured)} suspended={suspended}")
+  fields + " asleep={yes_or_no(device.is_asleep)}"
 }
 
 fn budget_lines(bus: Bus) -> Text {

@@ -9,7 +9,7 @@ const max_events = 10_000
 // Events are numbered from 1, so the stamp 0 comes before them all.
 pub type Stamp = Size
 
-pub type Flag = connection | overcurrent
+pub type Flag = connection | overcurrent | suspend | sleep
 
 // Every event raises a flag on its port.
 pub table Happening | flag: Flag {
@@ -18,6 +18,10 @@ pub table Happening | flag: Flag {
   appeared          | :connection
   vanished          | :connection
   tripped           | :overcurrent
+  suspended         | :suspend
+  resumed           | :suspend
+  slept             | :sleep
+  woke              | :sleep
 }
 
 pub data Event { stamp: Stamp, path: PortPath, happening: Happening, handle: Handle? = none }

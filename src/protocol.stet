@@ -16,8 +16,12 @@ pub type Change =
   | short(PortPath)
   | repair(PortPath)
   | bounce(PortPath, BounceCount, GapMs)
+  | sleep(PortPath)
+  | wake(PortPath)
   | configure(Handle)
   | unconfigure(Handle)
+  | suspend(Handle)
+  | resume(Handle)
   | clear(path: PortPath, seen: Stamp, flags: List<Flag>)
 
 pub type Query =
@@ -46,8 +50,12 @@ pub fn parse(line: [u8], run: Run) -> Request {
     "short" => :change(:short(parse_path(only(arguments))))
     "repair" => :change(:repair(parse_path(only(arguments))))
     "bounce" => :change(parse_bounce(arguments) else fail Refusal.bad_arguments)
+    "sleep" => :change(:sleep(parse_path(only(arguments))))
+    "wake" => :change(:wake(parse_path(only(arguments))))
     "configure" => :change(:configure(run.parse_handle(only(arguments))))
     "unconfigure" => :change(:unconfigure(run.parse_handle(only(arguments))))
+    "suspend" => :change(:suspend(run.parse_handle(only(arguments))))
+    "resume" => :change(:resume(run.parse_handle(only(arguments))))
     "clear" => {
       [port, stamp, ..] = arguments else fail Refusal.bad_arguments
       :change(:clear(parse_path(port), run.parse_stamp(stamp), parse_flags(arguments[2..])))

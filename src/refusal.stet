@@ -10,7 +10,10 @@ pub type Refusal =
   | empty
   | rig_full
   | too_deep
+  | no_peripheral
   | gone
+  | suspended
+  | asleep
   | over_budget(hub: PortPath, resource: Resource)
   | bad_stamp
   | events_lost
@@ -24,7 +27,10 @@ pub fn Refusal.reply(self) -> Text {
     :empty => "empty"
     :rig_full => "rig-full"
     :too_deep => "too-deep"
+    :no_peripheral => "no-peripheral"
     :gone => "gone"
+    :suspended => "suspended"
+    :asleep => "asleep"
     :over_budget(hub, resource) => "over-budget {paths.text(hub)} {resource.name}"
     :bad_stamp => "bad-stamp"
     :events_lost => "events-lost"

@@ -2,7 +2,7 @@
 // rig stays as it was.
 import shared_state { SharedState, Table, Visitor }
 import ./bounces { BounceCount, Bounces, GapMs }
-import ./bus { Bus, Handle }
+import ./bus { Bus, Device, Handle }
 import ./hardware { Hub, Model, PortNumber }
 import ./journal { Flag, Journal, Stamp }
 import ./paths { PortPath }
@@ -45,6 +45,8 @@ fn Rig.port_to_edit(edit self, path: PortPath) -> edit Port fails Refusal {
   @ports.get_to_edit(path) else fail Refusal.no_such_port
 }
 
+// ## What happens at the bench
+
 pub fn Rig.plug(edit self, path: PortPath, model: Model) {
   claim if succeeds { @shows_change(path, old @journal.last_stamp) }
 
@@ -86,11 +88,6 @@ spec fn Rig.shows_change(self, path: PortPath, seen: Stamp) -> Bool {
   @journal.raised_at(path, :connection) is some(stamp) and stamp > seen
 }
 
-pub fn Rig.clear(edit self, path: PortPath, seen: Stamp, flags: [Flag]) {
-  _ = @port(path)
-  for flag in flags { @journal.clear(path, flag, seen) }
-}
-
 pub fn Rig.switch(edit self, path: PortPath, is_on: Bool) {
   @port_to_edit(path).is_switched_on = is_on
   @settle(path)
@@ -122,18 +119,83 @@ pub fn Rig.catch_up(edit self, now: MonotonicTime) {
   while @bounces.take_due_edge(now) is some(path) { @settle(path) }
 }
 
+pub fn Rig.sleep(edit self, path: PortPath) { @set_asleep(@peripheral_at(path), true) }
+
+// A peripheral that wakes also resumes whatever is suspended between it and the root.
+pub fn Rig.wake(edit self, path: PortPath) {
+  peripheral = @peripheral_at(path)
+  for device in @bus.suspended_on_way_to(path) { @set_suspended(device, false) }
+
+  @set_asleep(peripheral, false)
+}
+
+fn Rig.peripheral_at(self, path: PortPath) -> Device {
+  _ = @port(path)
+  device = @bus.device_at(path) else fail Refusal.no_peripheral
+  if device.model.hub is not none { fail Refusal.no_peripheral }
+  device
+}
+
+// ## What a driver does
+
+pub fn Rig.clear(edit self, path: PortPath, seen: Stamp, flags: [Flag]) {
+  _ = @port(path)
+  for flag in flags { @journal.clear(path, flag, seen) }
+}
+
 // Configuring a hub powers its ports, so the devices in them appear.
 pub fn Rig.configure(edit self, handle: Handle) {
+  device = @reach(handle)
   @bus.configure(handle)
-  device = @bus.device(handle)
   for port in ports_of(device.path, device.model) { @settle(port) }
 }
 
 pub fn Rig.unconfigure(edit self, handle: Handle) {
-  device = @bus.device(handle)
+  device = @reach(handle)
   for port in ports_of(device.path, device.model) { @disconnect(port) }
 
   @bus.unconfigure(handle)
+}
+
+pub fn Rig.suspend(edit self, handle: Handle) { @set_suspended(@reach_port(handle), true) }
+
+// This also wakes a sleeping peripheral.
+pub fn Rig.resume(edit self, handle: Handle) {
+  device = @reach_port(handle)
+  @set_suspended(device, false)
+  @set_asleep(device, false)
+}
+
+// Finds a device, and fails unless it can answer the driver.
+pub fn Rig.reach(self, handle: Handle) -> Device {
+  device = @reach_port(handle)
+  if device.is_suspended { fail Refusal.suspended }
+  if device.is_asleep { fail Refusal.asleep }
+  device
+}
+
+// Finds a device, and fails unless the driver can talk to the hub that it's in.
+fn Rig.reach_port(self, handle: Handle) -> Device {
+  device = @bus.device(handle)
+  if @bus.suspended_on_way_to(device.path).any(above => above.handle != handle) {
+    fail Refusal.suspended
+  }
+
+  device
+}
+
+// ## What follows on the bus
+
+fn Rig.set_suspended(edit self, device: Device, is_suspended: Bool) {
+  if @bus.set_suspended(device.handle, is_suspended) {
+    @journal.record(device.path, if is_suspended { :suspended } else { :resumed }, device.handle)
+  }
+}
+
+fn Rig.set_asleep(edit self, device: Device, is_asleep: Bool) {
+  if @bus.set_asleep(device.handle, is_asleep) {
+    @journal.record(device.path, if is_asleep { :slept } else { :woke }, device.handle)
+  }
 }
 
 // Returns the ports that a device at `path` has, which are none unless it's a hub.
