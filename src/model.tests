@@ -1,0 +1,261 @@
+// A slow, plain rig, written from the protocol's description. It calls none of the real one's code.
+// It keeps one record for each port, and goes over them all again after each change.
+
+pub data Cost { power: Int, bandwidth: Int }
+
+// A hub has a budget, and two ports.
+pub data Gadget { needs: Cost, budget: Cost? = none }
+
+pub type Switch = on | off
+pub type BenchAction = unplug | short | repair | sleep | wake
+pub type DriverAction = configure | unconfigure | suspend | resume | ping
+
+data Socket {
+  gadget: Gadget? = none,
+  switch: Switch = :on,
+  has_short: Bool = false,
+  edges: List<Int> = [],          // the times at which its contact has yet to open or close
+  flags: Map<Text, Int> = Map(),  // each with the turn in which it was last raised
+  session: Session? = none,
+}
+
+data Session {
+  handle: Int,
+  is_configured: Bool = false,
+  is_suspended: Bool = false,
+  is_asleep: Bool = false,
+}
+
+pub data Refused { reason: Text }
+
+pub type PlainRig {
+  pub turn: Int = 0,
+  pub events: List<Text> = [],
+  sockets: Map<Text, Socket>,
+  handles: Int = 0,
+  now_ms: Int = 0,
+}
+
+const root_budget = Cost { power: 1000, bandwidth: 1000 }
+
+pub fn PlainRig.new() -> PlainRig {
+  PlainRig { sockets: Map.of(["1", "2", "3", "4"], port => ("{port}", Socket {})) }
+}
+
+pub fn PlainRig.ports(self) -> List<Text> { @sockets.keys().sorted() }
+
+pub fn PlainRig.handle_at(self, port: Str) -> Int? { @sockets.get(port)?.session?.handle }
+
+fn is_under(port: Str, hub: Str) -> Bool { hub == "root" or port.starts_with("{hub}.") }
+
+fn PlainRig.socket(edit self, port: Str) -> edit Socket fails Refused {
+  @sockets.get(port) else fail Refused { reason: "no-such-port" }
+}
+
+fn PlainRig.note(edit self, what: Str, port: Str, flag: Str, handle: Int? = none) {
+  @events.push(if handle is some(number) { "{what} {port} h{number}" } else { "{what} {port}" })
+  @sockets[port].flags[flag] = @turn
+}
+
+fn PlainRig.update(edit self) {
+  for port in @ports() {
+    (hub, number) = port.cut_last('.')
+    is_fed = number is none or @sockets[hub].session?.is_configured == true
+    if is_fed and @sockets[port].switch is :on and @sockets[port].has_short {
+      @sockets[port].switch = :off
+      @note("tripped", port, "overcurrent")
+    }
+
+    socket = @sockets[port]
+    is_there =
+      is_fed and socket.switch is :on and socket.gadget is not none and socket.edges.size % 2 == 0
+    if is_there and socket.session is none {
+      @handles += 1
+      @sockets[port].session = Session { handle: @handles }
+      @note("appeared", port, "connection", @handles)
+    } else if not is_there and socket.session is some(session) {
+      @sockets[port].session = none
+      @note("vanished", port, "connection", session.handle)
+    }
+  }
+}
+
+pub fn PlainRig.plug(edit self, port: Str, gadget: Gadget) {
+  if @socket(port).gadget is not none { fail Refused { reason: "occupied" } }
+  @sockets[port].gadget = gadget
+  if gadget.budget is not none {
+    for number in 1..=2 { @sockets["{port}.{number}"] = Socket {} }
+  }
+
+  @note("plugged", port, "connection")
+  @update()
+}
+
+pub fn PlainRig.switch(edit self, port: Str, to: Switch) {
+  @socket(port).switch = to
+  @update()
+}
+
+pub fn PlainRig.bounce(edit self, port: Str, count: Int, gap_ms: Int) {
+  if @socket(port).gadget is none { fail Refused { reason: "empty" } }
+  @sockets[port].edges = List.filled_by(2 * count - 1, at => @now_ms + (at + 1) * gap_ms)
+  @update()
+}
+
+pub fn PlainRig.tick(edit self) {
+  @now_ms += 1
+  for port in @ports() {
+    if @sockets[port].edges.first() == @now_ms {
+      _ = @sockets[port].edges.remove(0)
+      @update()
+    }
+  }
+}
+
+pub fn PlainRig.clear(edit self, port: Str, polled_in_turn: Int) {
+  @socket(port).flags.retain((_, turn) => turn > polled_in_turn)
+}
+
+pub fn PlainRig.at_bench(edit self, action: BenchAction, port: Str) {
+  socket = copy @socket(port)
+  match action {
+    :unplug => {
+      if socket.gadget is none { fail Refused { reason: "empty" } }
+      @sockets[port].gadget = none
+      @sockets[port].edges = []
+      @update()
+      @sockets.retain((other, _) => not is_under(other, port))
+      @note("unplugged", port, "connection")
+    }
+    :short | :repair => @sockets[port].has_short = action is :short
+    :sleep | :wake => {
+      if socket.session is none or socket.gadget?.budget is not none {
+        fail Refused { reason: "no-peripheral" }
+      }
+
+      for other in @ports() {
+        if action is :wake and (other == port or is_under(port, other)) {
+          @set_suspended(other, false)
+        }
+      }
+
+      @set_asleep(port, action is :sleep)
+    }
+  }
+
+  @update()
+}
+
+pub fn PlainRig.as_driver(edit self, action: DriverAction, handle: Int) {
+  port = copy (@ports().first_where(port => @handle_at(port) == handle)
+    else fail Refused { reason: "gone" })
+  session = copy @session(port)
+  if @is_under_suspended_hub(port) { fail Refused { reason: "suspended" } }
+  if action is :configure | :unconfigure | :ping {
+    if session.is_suspended { fail Refused { reason: "suspended" } }
+    if session.is_asleep { fail Refused { reason: "asleep" } }
+  }
+
+  match action {
+    :configure => @configure(port)
+    :unconfigure => @session(port).is_configured = false
+    :suspend => @set_suspended(port, true)
+    :resume => {
+      @set_suspended(port, false)
+      @set_asleep(port, false)
+    }
+    :ping => {}
+  }
+
+  @update()
+}
+
+// Tries it, and takes it back if any hub at all is then overdrawn.
+fn PlainRig.configure(edit self, port: Str) {
+  @session(port).is_configured = true
+  for (hub, budget) in @hubs().reversed() {
+    used = @used(hub)
+    if used.power > budget.power or used.bandwidth > budget.bandwidth {
+      @session(port).is_configured = false
+      fail Refused {
+        reason: "over-budget {hub} {if used.power > budget.power { "power" } else { "bandwidth" }}",
+      }
+    }
+  }
+}
+
+fn PlainRig.session(edit self, port: Str) -> edit Session {
+  @sockets[port].session else panic("there's no device at {port}")
+}
+
+fn PlainRig.set_suspended(edit self, port: Str, to: Bool) {
+  if @session(port).is_suspended == to { return }
+  @session(port).is_suspended = to
+  @note(if to { "suspended" } else { "resumed" }, port, "suspend", @handle_at(port))
+}
+
+fn PlainRig.set_asleep(edit self, port: Str, to: Bool) {
+  if @session(port).is_asleep == to { return }
+  @session(port).is_asleep = to
+  @note(if to { "slept" } else { "woke" }, port, "sleep", @handle_at(port))
+}
+
+fn PlainRig.is_under_suspended_hub(self, port: Str) -> Bool {
+  @sockets.any((hub, socket) => is_under(port, hub) and socket.session?.is_suspended == true)
+}
+
+fn PlainRig.hubs(self) -> List<(Text, Cost)> {
+  var hubs: List<(Text, Cost)> = [("root", root_budget)]
+  for port in @ports() {
+    if @handle_at(port) is not none and @sockets[port].gadget?.budget is some(budget) {
+      hubs.push((port, budget))
+    }
+  }
+
+  hubs
+}
+
+fn PlainRig.used(self, hub: Str) -> Cost {
+  var used = Cost { power: 0, bandwidth: 0 }
+  for port, socket in @sockets {
+    if is_under(port, hub)
+        and socket.session?.is_configured == true
+        and socket.gadget is some(gadget) {
+      used.power += gadget.needs.power
+      used.bandwidth += gadget.needs.bandwidth
+    }
+  }
+
+  used
+}
+
+pub fn PlainRig.budget_lines(self) -> List<Text> {
+  @hubs().map(((hub, budget)) => {
+    used = @used(hub)
+    "hub {hub} power={used.power}/{budget.power} bandwidth={used.bandwidth}/{budget.bandwidth}"
+  })
+}
+
+// Returns what a poll should say, apart from the stamp.
+pub fn PlainRig.port_line(self, port: Str) -> Text {
+  socket = @sockets[port]
+  flags = ["connection", "overcurrent", "suspend", "sleep"].filter(flag => socket.flags.has(flag))
+  var line = "port {port} flags={if flags.is_empty() { "none" } else { flags.join(",") }}"
+  line.add(" switch={socket.switch.name} short={say(socket.has_short)}")
+
+  gadget = socket.gadget else return "{line} plugged=none"
+  line.add(if gadget.budget is none { " plugged=peripheral" } else { " plugged=hub" })
+
+  session = socket.session else return line
+  line.add(
+    " handle=h{session.handle} power={gadget.needs.power} bandwidth={gadget.needs.bandwidth}"
+  )
+  if gadget.budget is not none { line.add(" ports=2") }
+  is_only_above = not session.is_suspended and @is_under_suspended_hub(port)
+  suspended = if is_only_above { "above" } else { say(session.is_suspended) }
+  "{line} configured={say(session.is_configured)} suspended={suspended} asleep={say(session.is_asleep)}"
+}
+
+fn say(is_so: Bool) -> Str {
+  if is_so { "yes" } else { "no" }
+}

@@ -1,0 +1,106 @@
+// Gives the same commands to the real rig and the plain one, and compares them after each.
+import random
+import ./model { BenchAction, Cost, DriverAction, Gadget, PlainRig, Refused, Switch }
+import ./transcript { Caller }
+
+data Pair {
+  real: Caller = Caller(),
+  plain: PlainRig = PlainRig(),
+  // each port's last polled stamp, and the turn of that poll
+  polls: Map<Text, (Text, Int)> = Map(),
+}
+
+fn Pair.send(edit self, line: Str, mirror: fn(edit PlainRig) fails Refused) {
+  mirror(edit @plain) catch refused {
+    expect @real.send(line) == ["err {refused.reason}"]
+    return
+  }
+
+  @compare_events(@real.events_of(line))
+}
+
+fn Pair.compare_events(edit self, events: [Text]) {
+  expect events.sorted() == replace(edit @plain.events, []).sorted()
+
+  // Nothing is heard of a hub's children once it has vanished.
+  for at, event in events {
+    ["vanished", hub, _] = event.words().list() else continue
+    expect not events[at..].any(later => later.starts_with("vanished {hub}."))
+  }
+}
+
+fn Pair.compare_state(edit self) {
+  polled = @real.send("poll")
+    .map(line => line.words().filter(word => not word.starts_with("stamp=")).join(" "))
+  expect polled == @plain.ports().map(port => @plain.port_line(port)) + ["ok"]
+  expect @real.send("budgets") == @plain.budget_lines() + ["ok"]
+}
+
+fn draw_cost(edit rng: random.Rng, unit: Int) -> Cost {
+  Cost { power: unit * rng.below(5), bandwidth: unit * rng.below(5) }
+}
+
+fn Pair.plug(edit self, port: Str, edit rng: random.Rng) {
+  var gadget = Gadget { needs: draw_cost(edit rng, 100) }
+  var line = "plug {port} peripheral"
+  if rng.below(2) == 0 {
+    budget = draw_cost(edit rng, 300)
+    gadget = Gadget { needs: draw_cost(edit rng, 25), budget }
+    line = "plug {port} hub ports=2 max-power={budget.power} max-bandwidth={budget.bandwidth}"
+  }
+
+  line.add(" power={gadget.needs.power} bandwidth={gadget.needs.bandwidth}")
+  @send(line, plain => plain.plug(port, gadget))
+}
+
+// Building up is likelier than tearing down, so that the trees get deep.
+fn Pair.take_turn(edit self, edit rng: random.Rng) {
+  @plain.turn += 1
+  ports = @plain.ports() + ["1.2"]
+  port = ports[rng.below(ports.size)]
+  handle = (@plain.handle_at(port) else rng.below(20))
+  match rng.below(24) {
+    0..=4 => @plug(port, edit rng)
+    5..=10 => @send("configure h{handle}", plain => plain.as_driver(:configure, handle))
+    11..=13 => {
+      action = DriverAction.all[rng.below(DriverAction.all.size)]
+      @send("{action.name} h{handle}", plain => plain.as_driver(action, handle))
+    }
+    14..=16 => {
+      action = BenchAction.all[rng.below(BenchAction.all.size)]
+      @send("{action.name} {port}", plain => plain.at_bench(action, port))
+    }
+    17 | 18 => {
+      to: Switch = if rng.below(4) == 0 { :off } else { :on }
+      @send("switch {port} {to.name}", plain => plain.switch(port, to))
+    }
+    19 => {
+      (count, gap_ms) = (1 + rng.below(3), 1 + rng.below(3))
+      @send("bounce {port} {count} {gap_ms}", plain => plain.bounce(port, count, gap_ms))
+    }
+    20 | 21 => {
+      ms = rng.below(8)
+      for _ in 0..ms { @plain.tick() }
+      @compare_events(@real.wait(Duration.from_ms(ms)))
+    }
+    else => @poll_or_clear(port)
+  }
+}
+
+// Other turns come between a poll and its clear.
+fn Pair.poll_or_clear(edit self, port: Str) {
+  if @polls.swap_remove(port) is some((stamp, turn)) {
+    @send("clear {port} {stamp}", plain => plain.clear(port, turn))
+  } else if @plain.ports().has(port) {
+    @polls[port] = (@real.fields(port, "stamp"), @plain.turn)
+  }
+}
+
+test "the rig agrees with the plain one" {
+  set_time_limit(120s)
+  var rng = random.new(each(0..60)), pair = Pair {}
+  for _ in 0..400 {
+    pair.take_turn(edit rng)
+    pair.compare_state()
+  }
+}
