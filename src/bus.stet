@@ -17,7 +17,8 @@ pub data Device {
   is_asleep: Bool = false,
 }
 
-// The devices are in the order that they appeared.
+// The devices are in the order that they appeared. They're in a List and not a Table, so that
+// claims can add them up. Each change copies it, which takes about 20 microseconds on a full rig.
 pub type Bus {
   pub readonly root_budget: Amounts,
   pub readonly devices: List<Device> = [],

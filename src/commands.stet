@@ -31,7 +31,7 @@ pub fn apply(edit rig: Rig, change: Change, run: Run, now: MonotonicTime) -> Tex
 
 pub fn answer(rig: Rig, query: Query, run: Run) -> Text {
   lines = match query {
-    :poll(path) => port_line(rig, path, run)
+    :poll(path) => port_line(rig, path, rig.bus.device_at(path), run)
     :poll_all => port_lines(rig, rig.port_paths(), run)
     :changes => {
       port_lines(
@@ -62,17 +62,18 @@ fn event_line(event: Event, run: Run) -> Text {
 }
 
 fn port_lines(rig: Rig, ports: [PortPath], run: Run) -> Text {
-  ports.map(path => port_line(rig, path, run)).join("")
+  devices = Map.of(rig.bus.devices, device => (device.path, device))
+  ports.map(path => port_line(rig, path, devices.get(path), run)).join("")
 }
 
-fn port_line(rig: Rig, path: PortPath, run: Run) -> Text {
+fn port_line(rig: Rig, path: PortPath, on_bus: read Device?, run: Run) -> Text {
   port = rig.port(path)
   flags = rig.journal.flags_up(path).map(flag => flag.name)
   var line = "port {paths.text(path)} stamp={run.stamp_text(rig.journal.port_stamp(path))}"
   line.add(" flags={if flags.is_empty() { "none" } else { flags.join(",") }}")
   line.add(" switch={if port.is_switched_on { "on" } else { "off" }}")
   line.add(" short={yes_or_no(port.is_shorted)} plugged={port.plugged?.kind() else "none"}")
-  if rig.bus.device_at(path) is some(device) { line.add(device_fields(rig.bus, device, run)) }
+  if on_bus is some(device) { line.add(device_fields(rig.bus, device, run)) }
   line + "\n"
 }
 

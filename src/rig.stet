@@ -9,6 +9,7 @@ import ./paths { PortPath }
 import ./refusal { Refusal }
 
 const max_devices = 1024
+const edges_per_batch = 200
 
 pub shared port SharedRig = SharedState<Rig>
 
@@ -30,7 +31,6 @@ pub fn Rig.new(root: Hub) -> Rig {
 
 fn Rig.visit_tables(edit self, edit visitor: Visitor) {
   @ports.visit(edit visitor)
-  @bounces.visit_tables(edit visitor)
   @journal.visit_tables(edit visitor)
 }
 
@@ -73,12 +73,11 @@ pub fn Rig.unplug(edit self, path: PortPath) {
   @disconnect(path)
   for port in @ports.keys_where((port, _) => paths.is_below(port, path)) {
     @ports.remove(port)
-    @bounces.stop(port)
     @journal.forget_port(port)
   }
 
   @ports.at_to_edit(path).plugged = none
-  @bounces.stop(path)
+  @bounces.stop_within(path)
   @journal.record(path, :unplugged)
 }
 
@@ -113,10 +112,9 @@ pub fn Rig.bounce(
 
 pub fn Rig.is_behind(self, now: MonotonicTime) -> Bool { @bounces.has_due_edge(now) }
 
-// Plays out the bounces up to `now`. Nobody can see the rig between requests, so doing this ahead
-// of each one is as good as a timer.
+// Plays out a batch of the bounces that are due. Call it for as long as `is_behind`.
 pub fn Rig.catch_up(edit self, now: MonotonicTime) {
-  while @bounces.take_due_edge(now) is some(path) { @settle(path) }
+  for _ in 0..edges_per_batch { @settle(@bounces.take_due_edge(now) else return) }
 }
 
 pub fn Rig.sleep(edit self, path: PortPath) { @set_asleep(@peripheral_at(path), true) }
@@ -219,6 +217,7 @@ fn Rig.settle(edit self, path: PortPath) {
   }
 
   if @has_power(path) and not @bounces.is_open(path) and @ports.at(path).plugged is some(model) {
+    // allow(slow-guard): checking that the port is free costs no more than `device_at` does
     if @bus.device_at(path) is none { @journal.record(path, :appeared, @bus.connect(path, model)) }
   } else {
     @disconnect(path)

@@ -5,10 +5,12 @@ import tasks
 import server/listener
 import ./commands
 import ./protocol { Request }
+import ./refusal { Refusal }
 import ./rig { SharedRig }
 import ./tokens { Run }
 
 const max_line_size = 512
+const listing_memory = 8 << 20  // enough to list every port of a full rig
 
 pub const options: listener.Options = listener.Options {
   files_per_connection: 0,
@@ -21,7 +23,7 @@ pub fn handle_connection(edit connection: listener.Connection, run: Run) {
     line = connection.read_line(max_line_size)
     if line.trim().is_empty() { continue }
 
-    reply = carry_out(protocol.parse(line, run), run) catch refusal {
+    reply = respond(edit connection, protocol.parse(line, run), run) catch Refusal(refusal) {
       // This closes the connection, since the caller may be speaking some other protocol.
       if refusal is :unknown_command { return connection.send(refusal.reply()) }
       refusal.reply()
@@ -31,18 +33,28 @@ pub fn handle_connection(edit connection: listener.Connection, run: Run) {
   }
 }
 
-fn carry_out(request: Request, run: Run) -> Text {
-  // This is a change of its own, so that it's kept even if the request is refused.
-  now = Clock.monotonic()
-  if shared_state.read(SharedRig, rig => rig.is_behind(now)) {
-    shared_state.change(SharedRig, (rig, _) => rig.catch_up(now))
+fn respond(edit connection: listener.Connection, request: Request, run: Run) -> Text {
+  if request is :query(:poll_all | :changes | :events(_)) {
+    connection.reserve_memory(listing_memory)
   }
 
+  now = catch_up()
   match request {
     :change(change) => {
       shared_state.change(SharedRig, (rig, _) => commands.apply(edit rig, change, run, now))
     }
     :query(query) => shared_state.read(SharedRig, rig => commands.answer(rig, query, run))
+  }
+}
+
+// Plays out the bounces that are due, and returns the time that the rig has reached. Nobody can see
+// the rig between requests, so doing this ahead of each one is as good as a timer.
+fn catch_up() -> MonotonicTime {
+  loop {
+    now = Clock.monotonic()
+    if not shared_state.read(SharedRig, rig => rig.is_behind(now)) { return now }
+    shared_state.change(SharedRig, (rig, _) => rig.catch_up(now))
+    if not tasks.yield_now() { fail listener.EndReason.aborted }
   }
 }
 

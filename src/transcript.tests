@@ -46,7 +46,8 @@ pub fn Caller.set_up(edit self, lines: [Str]) {
 pub fn Caller.wait(edit self, time: Duration) -> List<Text> {
   before = @rig.journal.last_stamp
   @now += time
-  @rig.catch_up(@now)
+  while @rig.is_behind(@now) { @rig.catch_up(@now) }
+
   @events_of("events s{before}")
 }
 

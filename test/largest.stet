@@ -1,0 +1,92 @@
+// Fills the built server's rig to its limits, and tries each command on it. The server's path is in
+// PROGRAM, and PORT is a free port.
+import exec
+import net
+import settings
+import tasks
+import server/listener
+
+const hub = "hub ports=16 power=1 bandwidth=1 max-power=1024 max-bandwidth=1024"
+const max_devices = 1024
+
+// Returns the lines of the reply, including its last.
+fn send(edit connection: listener.Connection, line: Str) -> List<Text> {
+  connection.send("{line}\n")
+  var reply = List<Text>()
+  loop {
+    reply.push(connection.read_line(1000).utf8_lossy())
+    if reply[reply.size - 1].words().first() is some("ok" | "err") { return reply }
+  }
+}
+
+// Sends a line that has to succeed with this many lines before its `ok`.
+fn demand(edit connection: listener.Connection, line: Str, size: Int) -> List<Text> {
+  reply = send(edit connection, line)
+  if reply.last() != "ok" or reply.size != size + 1 {
+    panic("`{line}` gave {reply.size} lines, ending with {reply.last_items(1)}")
+  }
+
+  reply
+}
+
+fn word(line: Str, at: Int) -> Text { line.words().get(at) else panic("`{line}` is too short") }
+
+// Returns the ports of a chain of hubs 12 deep, and of as many hubs below that as the rig holds.
+fn hub_ports() -> List<Text> {
+  var ports = List.filled_by(12, depth => "16" + ".16".repeat(depth)), parent = 11
+  while ports.size < max_devices {
+    for number in 1..=16 { ports.push("{ports[parent]}.{number}") }
+
+    parent += 1
+  }
+
+  ports.truncate(max_devices)
+  ports
+}
+
+fn try_full_rig(edit connection: listener.Connection) {
+  ports = hub_ports()
+  var handle = ""
+  for port in ports {
+    handle = word(demand(edit connection, "plug {port} {hub}", 2)[1], 4)
+    _ = demand(edit connection, "configure {handle}", 0)
+  }
+
+  if send(edit connection, "plug 1 peripheral") != ["err rig-full"] { panic("it took one more") }
+  _ = demand(edit connection, "poll", 16 + 16 * max_devices)
+  _ = demand(edit connection, "changes", max_devices)
+  budgets = demand(edit connection, "budgets", 1 + max_devices)
+  if word(budgets[0], 2) != "power=1024/2000" { panic("wrong budget: {budgets[0]}") }
+
+  _ = demand(edit connection, "suspend {handle}", 1)
+  stamp = word(demand(edit connection, "resume {handle}", 1)[0], 1)
+  _ = demand(edit connection, "clear 16 {stamp}", 0)
+
+  // The last 949 hubs have nothing below them. Most of their bounces fall due during the sleep.
+  leaves = ports.last_items(949)
+  for port in leaves { _ = demand(edit connection, "bounce {port} 50 20", 1) }
+
+  _ = tasks.sleep(2.1s)
+  started = Clock.monotonic()
+  _ = demand(edit connection, "events", 10_000)
+  Log.line("catching up on the bounces took {Clock.monotonic() - started}")
+  if send(edit connection, "events {stamp}") != ["err events-lost"] { panic("no events were lost") }
+
+  _ = demand(edit connection, "short {leaves[0]}", 2)
+  _ = demand(edit connection, "unplug 16", max_devices)
+  _ = demand(edit connection, "poll", 16)
+}
+
+fn main() {
+  program = Env.get("PROGRAM") else panic("PROGRAM isn't set")
+  port = settings.port("PORT") else panic("PORT isn't set")
+  command = exec.any_program(program, ["--listen", "127.0.0.1:{port}", "--ports", "16"])
+  :started(server) = exec.start(command, exec.Start { output: :pipe, error: :inherit })
+    else panic("the server didn't start")
+  if Exec.stream(server, :output)?.next() is none { panic("the server didn't start") }
+
+  socket = net.connect("127.0.0.1", port)
+  var connection = listener.wrap_outgoing(socket.id(), 30s)
+  try_full_rig(edit connection)
+  _ = exec.stop(server, :term, 10s)
+}
