@@ -227,9 +227,5 @@ fn Rig.settle(edit self, path: PortPath) {
 fn Rig.disconnect(edit self, path: PortPath) {
   claim @journal.follows(old @journal)
 
-  for device in @bus.disconnect(path) {
-    invariant @journal.follows(old @journal)
-
-    @journal.record(device.path, :vanished, device.handle)
-  }
+  for device in @bus.disconnect(path) { @journal.record(device.path, :vanished, device.handle) }
 }
