@@ -137,6 +137,15 @@ fn Rig.peripheral_at(self, path: PortPath) -> Device {
 // ## What a driver does
 
 pub fn Rig.clear(edit self, path: PortPath, seen: Stamp, flags: [Flag]) {
+  // A caller can't clear a change that came after its poll, at this port or any other.
+  claim every port: PortPath {
+    every flag: Flag {
+      if (old @journal).raised_at(port, flag) is some(stamp) and stamp > seen {
+        @journal.raised_at(port, flag) == stamp
+      }
+    }
+  }
+
   _ = @port(path)
   for flag in flags { @journal.clear(path, flag, seen) }
 }
