@@ -75,6 +75,24 @@ test "a port can be 16 deep, but a hub can't" {
   caller.set_up(["plug {"1.".repeat(15)}1 peripheral"])
 }
 
+// Sends a query, and returns the path in each line of the reply.
+fn listed_paths(edit caller: Caller, query: Str) -> Text {
+  caller.send(query).filter_map(line => line.words().get(1)).join(" ")
+}
+
+test "listings and bounces go by the ports' numbers, so 2 comes before 10" {
+  var caller = Caller()
+  caller.set_up(["plug 1 hub ports=10 max-power=0 max-bandwidth=0", "configure h1"])
+  caller.set_up(["plug 1.10 {hub}", "plug 2 {hub}", "plug 1.2 {hub}"])
+  expect listed_paths(edit caller, "budgets") == "root 1 1.2 1.10 2"
+  expect listed_paths(edit caller, "changes") == "1 1.2 1.10 2"
+  expect listed_paths(edit caller, "poll")
+    == "1 1.1 1.2 1.2.1 1.2.2 1.3 1.4 1.5 1.6 1.7 1.8 1.9 1.10 1.10.1 1.10.2 2 2.1 2.2 3 4"
+
+  caller.set_up(["bounce 1.10 1 5", "bounce 1.2 1 5"])
+  expect caller.wait(5ms) == ["appeared 1.2 h5", "appeared 1.10 h6"]
+}
+
 test "a device has to fit the budget of every hub above it" {
   var caller = Caller()
   caller.set_up(["plug 1 {hub} power=100", "configure h1"])
@@ -118,6 +136,18 @@ test "a replug between a poll and its clear stays flagged" {
   expect caller.fields("1", "flags") == "connection"
   expect caller.send("clear 1 s7") == ["err bad-stamp"]
   expect caller.send("clear 5 s6") == ["err no-such-port"]
+}
+
+test "clear lowers each flag that's named, and no other" {
+  var caller = Caller()
+  caller.set_up(["plug 1 peripheral", "plug 2 peripheral", "sleep 1", "suspend h1", "short 1"])
+  expect caller.fields("1", "stamp flags") == "s8 connection,overcurrent,suspend,sleep"
+
+  caller.set_up(["clear 1 s8 sleep connection sleep"])
+  expect caller.fields("1", "flags") == "overcurrent,suspend"
+  caller.set_up([each("clear 1 s8", "clear 1 s8 overcurrent suspend")])
+  expect caller.fields("1", "flags") == "none"
+  expect caller.fields("2", "flags") == "connection"
 }
 
 test "changes lists just the flagged ports, even where a device has come and gone" {

@@ -37,6 +37,22 @@ test "one caller sees what another has plugged in" with scenarios {
   })
 }
 
+test "the root hub has 8 ports, 2000 mA and 480000 kbit/s by default" with scenarios {
+  scenarios.run(main, settings: ["--listen", "127.0.0.1:8090"], () => {
+    expect send("a", "budgets") == ["hub root power=0/2000 bandwidth=0/480000", "ok"]
+    expect field("8", "plugged") == "none" and send("a", "poll 9") == ["err no-such-port"]
+  })
+}
+
+test "--max-bandwidth limits what the root hub gives out" with scenarios {
+  scenarios.run(main, settings: ["--listen", "127.0.0.1:8090", "--max-bandwidth", "1000"], () => {
+    expect send("a", "configure {plug("1 peripheral bandwidth=1001")}")
+      == ["err over-budget root bandwidth"]
+    expect send("a", "configure {plug("2 peripheral bandwidth=1000")}") == ["ok"]
+    expect send("a", "budgets") == ["hub root power=0/2000 bandwidth=1000/1000", "ok"]
+  })
+}
+
 test "a handle from before a restart doesn't name a new device" with scenarios {
   with_server(() => {
     old_handle = plug("1 peripheral")
@@ -106,6 +122,17 @@ test "a line that isn't a command closes the connection" with scenarios {
 
     long = write_bytes("b", "poll {"1".repeat(600)}\n", 1s)
     expect long.bytes() == "err line-too-long\n" and long.is_closed()
+  })
+}
+
+test "a caller who's silent for a minute is dropped, and the rig stays as it was" with scenarios {
+  with_server(() => {
+    handle = plug("1 peripheral")
+    expect not write_bytes("bench", "", 58s).is_closed()
+
+    dropped = write_bytes("bench", "", 4s)
+    expect dropped.is_closed() and dropped.bytes().is_empty()
+    expect send("driver", "ping {handle}") == ["ok"]
   })
 }
 
