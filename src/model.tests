@@ -112,8 +112,10 @@ pub fn PlainRig.tick(edit self) {
   }
 }
 
-pub fn PlainRig.clear(edit self, port: Str, polled_in_turn: Int) {
-  @socket(port).flags.retain((_, turn) => turn > polled_in_turn)
+pub fn PlainRig.clear(edit self, port: Str, polled_in_turn: Int, named: [Text]) {
+  @socket(port).flags.retain((flag, turn) => {
+    turn > polled_in_turn or not (named.is_empty() or named.has(flag))
+  })
 }
 
 pub fn PlainRig.at_bench(edit self, action: BenchAction, port: Str) {
@@ -236,11 +238,13 @@ pub fn PlainRig.budget_lines(self) -> List<Text> {
   })
 }
 
-// Returns what a poll should say, apart from the stamp.
-pub fn PlainRig.port_line(self, port: Str) -> Text {
+// Returns what a poll should say. The stamp is passed in, since the plain rig's events are in no
+// particular order.
+pub fn PlainRig.port_line(self, port: Str, stamp: Int) -> Text {
   socket = @sockets[port]
   flags = ["connection", "overcurrent", "suspend", "sleep"].filter(flag => socket.flags.has(flag))
-  var line = "port {port} flags={if flags.is_empty() { "none" } else { flags.join(",") }}"
+  var line = "port {port} stamp=s{stamp}"
+  line.add(" flags={if flags.is_empty() { "none" } else { flags.join(",") }}")
   line.add(" switch={socket.switch.name} short={say(socket.has_short)}")
 
   gadget = socket.gadget else return "{line} plugged=none"

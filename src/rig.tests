@@ -8,7 +8,11 @@ data Pair {
   plain: PlainRig = PlainRig(),
   // each port's last polled stamp, and the turn of that poll
   polls: Map<Text, (Text, Int)> = Map(),
+  heard: List<Text> = [],          // the line that `events` should give for each event so far
+  stamps: Map<Text, Int> = Map(),  // the latest of those at each port
 }
+
+const flag_names: List<Text> = ["connection", "overcurrent", "suspend", "sleep"]
 
 fn Pair.send(edit self, line: Str, mirror: fn(edit PlainRig) fails Refused) {
   mirror(edit @plain) catch refused {
@@ -27,12 +31,21 @@ fn Pair.compare_events(edit self, events: [Text]) {
     ["vanished", hub, _] = event.words().list() else continue
     expect not events[at..].any(later => later.starts_with("vanished {hub}."))
   }
+
+  for event in events {
+    [what, port, ..] = event.words().list() else panic("an event names its port")
+    @heard.push("event s{@heard.size + 1} {event}")
+    @stamps[port] = @heard.size
+    if what == "unplugged" {
+      @stamps.retain((other, _) => not other.starts_with("{port}."))
+    }
+  }
 }
 
 fn Pair.compare_state(edit self) {
-  polled = @real.send("poll")
-    .map(line => line.words().filter(word => not word.starts_with("stamp=")).join(" "))
-  expect polled == @plain.ports().map(port => @plain.port_line(port)) + ["ok"]
+  lines = @plain.ports().map(port => @plain.port_line(port, @stamps.get(port) else 0))
+  expect @real.send("poll") == lines + ["ok"]
+  expect @real.send("changes") == lines.filter(line => not line.contains("flags=none")) + ["ok"]
   expect @real.send("budgets") == @plain.budget_lines() + ["ok"]
 }
 
@@ -83,14 +96,15 @@ fn Pair.take_turn(edit self, edit rng: random.Rng) {
       for _ in 0..ms { @plain.tick() }
       @compare_events(@real.wait(Duration.from_ms(ms)))
     }
-    else => @poll_or_clear(port)
+    else => @poll_or_clear(port, edit rng)
   }
 }
 
 // Other turns come between a poll and its clear.
-fn Pair.poll_or_clear(edit self, port: Str) {
+fn Pair.poll_or_clear(edit self, port: Str, edit rng: random.Rng) {
   if @polls.swap_remove(port) is some((stamp, turn)) {
-    @send("clear {port} {stamp}", plain => plain.clear(port, turn))
+    named = List.filled_by(rng.below(4), _ => flag_names[rng.below(flag_names.size)])
+    @send("clear {port} {stamp} {named.join(" ")}", plain => plain.clear(port, turn, named))
   } else if @plain.ports().has(port) {
     @polls[port] = (@real.fields(port, "stamp"), @plain.turn)
   }
@@ -103,4 +117,6 @@ test "the rig agrees with the plain one" {
     pair.take_turn(edit rng)
     pair.compare_state()
   }
+
+  expect pair.real.send("events") == pair.heard + ["ok"]
 }
