@@ -1,6 +1,6 @@
 // The devices that a driver can see, their handles, and the budgets that they share.
 import ./hardware { Amounts, Model, Resource }
-import ./paths { PortPath, is_below, is_within }
+import ./paths { PortPath, hub_of, is_below, is_within }
 import ./refusal { Refusal }
 
 // Names one device, from when it appears on the bus until it vanishes.
@@ -65,15 +65,56 @@ spec fn load(devices: [Device], hub: PortPath, resource: Resource) -> Int {
   })
 }
 
-pub fn Bus.new(root_budget: Amounts) -> Bus { Bus { root_budget } }
+pub fn Bus.new(root_budget: Amounts) -> Bus {
+  claim every port: PortPath { result.at(port) is none }
+
+  Bus { root_budget }
+}
+
+// The device at a port. Claims in other modules see the bus through this, a port at a time.
+pub spec fn Bus.at(self, port: PortPath) -> Device? {
+  opaque
+
+  claim if result is some(device) { device.path == port and @devices.has(device) }
+  claim every device in @devices {
+    if device.path == port { result == device }
+  }
+
+  @devices.first_where(device => device.path == port)
+}
+
+// The hub that has this port is the root, or is on the bus and configured.
+pub spec fn Bus.is_fed(self, port: PortPath) -> Bool {
+  port.size == 1 or (port.size > 1 and @at(hub_of(port)) is some(hub) and hub.is_configured)
+}
+
+// Every hub on the way to a device is on the bus, and configured.
+pub proof fn hubs_above_work(bus: Bus, port: PortPath, hub: PortPath) {
+  require bus.at(port) is not none and hub.size > 0 and is_below(port, hub)
+  claim bus.at(hub) is some(device) and device.is_configured
+  decreases port.size
+
+  prove bus.is_fed(port)
+
+  if hub_of(port) != hub { hubs_above_work(bus, hub_of(port), hub) }
+}
+
+// The bus is as it was, except that `device` is now at its port.
+pub spec fn Bus.has_put(self, earlier: Bus, device: Device) -> Bool {
+  every port: PortPath {
+    @at(port) == if port == device.path { device } else { earlier.at(port) }
+  }
+}
 
 pub fn Bus.device_at(self, path: PortPath) -> read Device? {
+  claim result == @at(path)
+
   @devices.first_where(device => device.path == path)
 }
 
 pub fn Bus.device(self, handle: Handle) -> Device {
   claim succeeds == @devices.any(device => device.handle == handle)
-  claim if succeeds { result.handle == handle }
+  claim if succeeds { result.handle == handle and @at(result.path) == result }
 
   @devices[@index_of(handle)]
 }
@@ -81,6 +122,8 @@ pub fn Bus.device(self, handle: Handle) -> Device {
 // Returns whether the hub that has this port is working. A hub's ports are dead until it's
 // configured.
 pub fn Bus.supplies(self, port: PortPath) -> Bool {
+  claim result == @is_fed(port)
+
   port.size == 1 or @devices.any(hub => hub.supplies(port))
 }
 
@@ -90,6 +133,7 @@ fn Device.supplies(self, port: PortPath) -> Bool {
 
 pub fn Bus.connect(edit self, path: PortPath, model: Model) -> Handle {
   require @supplies(path) and @devices.all(device => not is_within(device.path, path))
+  claim @has_put(old self, Device { handle: result, path, model })
 
   @last_handle += 1
   @devices.push(Device { handle: @last_handle, path, model })
@@ -103,6 +147,9 @@ pub fn Bus.disconnect(edit self, path: PortPath) -> List<Device> {
   claim @devices == (old @devices).filter(device => not path.is_prefix_of(device.path))
   claim is_permutation(result, (old @devices).filter(device => path.is_prefix_of(device.path)))
   claim is_children_first(result)
+  claim every port: PortPath {
+    @at(port) == if path.is_prefix_of(port) { none } else { (old self).at(port) }
+  }
 
   prove every hub: PortPath {
     every resource: Resource {
@@ -113,9 +160,17 @@ pub fn Bus.disconnect(edit self, path: PortPath) -> List<Device> {
     removal_frees(@devices, path, hub, resource)
   }
 
-  vanished = @devices.filter(device => is_within(device.path, path)).reversed()
+  vanished = @branch(path)
   @devices.retain(device => not is_within(device.path, path))
   vanished
+}
+
+// Returns the devices at `top` and below it, children first.
+fn Bus.branch(self, top: PortPath) -> List<Device> {
+  claim is_permutation(result, @devices.filter(device => top.is_prefix_of(device.path)))
+  claim is_children_first(result)
+
+  @devices.filter(device => is_within(device.path, top)).reversed()
 }
 
 proof fn removal_frees(devices: [Device], top: PortPath, hub: PortPath, resource: Resource) {
@@ -155,6 +210,12 @@ pub fn Bus.configure(edit self, handle: Handle) {
     any device in @devices { device.handle == handle and device.is_configured }
   }
 
+  claim if succeeds {
+    @has_put(old self, Device { ..(old self).device(handle), is_configured: true })
+  }
+
+  claim if fails { identical(self, old self) }
+
   at = @index_of(handle)
   device = @devices[at]
   if device.is_configured { return }
@@ -193,6 +254,10 @@ fn Bus.check_budget(self, hub: PortPath, budget: Amounts, needs: Amounts) {
 
 // If it's a hub, the caller first has to disconnect what's below it.
 pub fn Bus.unconfigure(edit self, handle: Handle) {
+  claim if succeeds {
+    @has_put(old self, Device { ..(old self).device(handle), is_configured: false })
+  }
+
   at = @index_of(handle)
   if @devices.any(device => is_below(device.path, @devices[at].path)) {
     panic("a hub was unconfigured with devices still below it")
@@ -208,12 +273,20 @@ pub fn Bus.suspended_on_way_to(self, path: PortPath) -> List<Device> {
 
 // Returns whether that changed anything.
 pub fn Bus.set_suspended(edit self, handle: Handle, is_suspended: Bool) -> Bool {
+  claim if succeeds {
+    @has_put(old self, Device { ..(old self).device(handle), is_suspended })
+  }
+
   at = @index_of(handle)
   replace(edit @devices[at].is_suspended, is_suspended) != is_suspended
 }
 
 // Returns whether that changed anything.
 pub fn Bus.set_asleep(edit self, handle: Handle, is_asleep: Bool) -> Bool {
+  claim if succeeds {
+    @has_put(old self, Device { ..(old self).device(handle), is_asleep })
+  }
+
   at = @index_of(handle)
   replace(edit @devices[at].is_asleep, is_asleep) != is_asleep
 }

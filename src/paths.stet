@@ -20,6 +20,9 @@ pub fn is_below(path: [PortNumber], top: [PortNumber]) -> Bool {
   path.size > top.size and is_within(path, top)
 }
 
+// The path of the hub that has this port.
+pub spec fn hub_of(port: [PortNumber]) -> [PortNumber] { port[..max(port.size - 1, 0)] }
+
 // Reads the path of a port, which is never empty.
 pub fn parse(text: Str) -> PortPath? {
   var path: PortPath = []
