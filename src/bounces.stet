@@ -12,6 +12,10 @@ pub type Bounces { contacts: List<Bounce> = [] }
 
 pub fn Bounces.new() -> Bounces { Bounces {} }
 
+pub spec fn Bounces.is_bouncing(self, port: PortPath) -> Bool {
+  any bounce in @contacts { bounce.path == port }
+}
+
 // Opens the contact now. This replaces any bounce that it was in the middle of.
 pub fn Bounces.start(
   edit self,
@@ -20,12 +24,24 @@ pub fn Bounces.start(
   gap_ms: GapMs,
   now: MonotonicTime,
 ) {
+  claim @is_open(path)
+  claim every port: PortPath {
+    port == path
+      or (@is_open(port) == (old self).is_open(port)
+        and @is_bouncing(port) == (old self).is_bouncing(port))
+  }
+
   gap = Duration.from_ms(gap_ms)
   @contacts.retain(bounce => bounce.path != path)
   @schedule(Bounce { path, edges_left: 2 * count - 1, next_edge: now + gap, gap })
 }
 
 pub fn Bounces.stop_within(edit self, top: PortPath) {
+  claim every port: PortPath {
+    @is_open(port) == ((old self).is_open(port) and not top.is_prefix_of(port))
+      and @is_bouncing(port) == ((old self).is_bouncing(port) and not top.is_prefix_of(port))
+  }
+
   @contacts.retain(bounce => not paths.is_within(bounce.path, top))
 }
 
@@ -39,6 +55,11 @@ pub fn Bounces.has_due_edge(self, now: MonotonicTime) -> Bool {
 
 // Carries out the earliest edge that's due, and returns its port.
 pub fn Bounces.take_due_edge(edit self, now: MonotonicTime) -> PortPath? {
+  claim every port: PortPath { result == port or @is_open(port) == (old self).is_open(port) }
+  claim every port: PortPath {
+    if result == port or @is_bouncing(port) { (old self).is_bouncing(port) }
+  }
+
   if not @has_due_edge(now) { return none }
 
   var bounce = @contacts.remove(0)

@@ -132,8 +132,13 @@ fn Device.supplies(self, port: PortPath) -> Bool {
 }
 
 pub fn Bus.connect(edit self, path: PortPath, model: Model) -> Handle {
-  require @supplies(path) and @devices.all(device => not is_within(device.path, path))
+  proved require @is_fed(path) and @at(path) is none
   claim @has_put(old self, Device { handle: result, path, model })
+
+  prove every device in @devices { not is_within(device.path, path) } by {
+    prove @at(device.path) is not none
+    if is_below(device.path, path) { hubs_above_work(self, device.path, path) }
+  }
 
   @last_handle += 1
   @devices.push(Device { handle: @last_handle, path, model })
@@ -252,17 +257,14 @@ fn Bus.check_budget(self, hub: PortPath, budget: Amounts, needs: Amounts) {
   }
 }
 
-// If it's a hub, the caller first has to disconnect what's below it.
 pub fn Bus.unconfigure(edit self, handle: Handle) {
+  // If it's a hub, the caller first has to disconnect what's in its ports.
+  proved require every port: PortPath { @at(port) is none or @at(hub_of(port))?.handle != handle }
   claim if succeeds {
     @has_put(old self, Device { ..(old self).device(handle), is_configured: false })
   }
 
   at = @index_of(handle)
-  if @devices.any(device => is_below(device.path, @devices[at].path)) {
-    panic("a hub was unconfigured with devices still below it")
-  }
-
   @devices[at].is_configured = false
 }
 

@@ -5,7 +5,7 @@ import ./bounces { BounceCount, Bounces, GapMs }
 import ./bus { Bus, Device, Handle }
 import ./hardware { Hub, Model, PortNumber }
 import ./journal { Flag, Journal, Stamp }
-import ./paths { PortPath }
+import ./paths { PortPath, hub_of }
 import ./refusal { Refusal }
 
 const max_devices = 1024
@@ -15,18 +15,52 @@ pub shared port SharedRig = SharedState<Rig>
 
 pub data Port { plugged: Model? = none, is_switched_on: Bool = true, is_shorted: Bool = false }
 
+type Ports = Table<PortPath, Port>
+
 pub type Rig {
-  ports: Table<PortPath, Port> = Table(),
+  ports: Ports = Table(),
   bounces: Bounces = Bounces(),
   pub readonly bus: Bus,
   pub readonly journal: Journal = Journal(),
 }
+  // **Ports and the bus.** The bus has just the devices that the ports' state calls for.
+  claim every path: PortPath { is_settled(path, @ports, @bounces, @bus) }
+  claim every path: PortPath { is_wired(path, @ports) }
+  // Only a device that's plugged in can bounce.
+  claim every path: PortPath {
+    if @bounces.is_bouncing(path) { plugged_at(path, @ports) is not none }
+  }
+
+// A device is on the bus just when it's plugged in, its contact is closed, its port is on and not
+// shorted, and its hub is configured. A shorted port never has power.
+spec fn is_settled(path: PortPath, ports: Ports, bounces: Bounces, bus: Bus) -> Bool {
+  port = ports.get(path) else return bus.at(path) is none
+  has_power = port.is_switched_on and bus.is_fed(path)
+  is_live = has_power and not port.is_shorted and not bounces.is_open(path)
+  not (has_power and port.is_shorted)
+    and bus.at(path)?.model == if is_live { port.plugged } else { none }
+}
+
+// Apart from the root hub's, the ports are just those of the hubs that are plugged in.
+spec fn is_wired(path: PortPath, ports: Ports) -> Bool {
+  path.size == 1
+    or ports.has(path) == is_port_of(path, hub_of(path), plugged_at(hub_of(path), ports)?.hub)
+}
+
+spec fn is_port_of(port: PortPath, path: PortPath, plugged: Hub?) -> Bool {
+  plugged is some(hub)
+    and port.size > 0
+    and hub_of(port) == path
+    and port[port.size - 1] <= hub.ports
+}
+
+spec fn plugged_at(path: PortPath, ports: Ports) -> Model? { ports.get(path)?.plugged }
 
 pub fn Rig.new(root: Hub) -> Rig {
-  var rig = Rig { bus: Bus(root.budget) }
-  for number in 1..=root.ports { rig.ports.put([number], Port {}) }
+  var ports: Ports = Table()
+  add_ports([], root, edit ports)
 
-  rig
+  Rig { ports, bus: Bus(root.budget) }
 }
 
 fn Rig.visit_tables(edit self, edit visitor: Visitor) {
@@ -41,8 +75,8 @@ pub fn Rig.port_paths(self) -> List<PortPath> { @ports.keys().sorted() }
 
 pub fn Rig.port(self, path: PortPath) -> Port { @ports.get(path) else fail Refusal.no_such_port }
 
-fn Rig.port_to_edit(edit self, path: PortPath) -> edit Port fails Refusal {
-  @ports.get_to_edit(path) else fail Refusal.no_such_port
+fn port_to_edit(edit ports: Ports, path: PortPath) -> edit Port fails Refusal {
+  ports.get_to_edit(path) else fail Refusal.no_such_port
 }
 
 // ## What happens at the bench
@@ -55,10 +89,9 @@ pub fn Rig.plug(edit self, path: PortPath, model: Model) {
   if @ports.count((_, port) => port.plugged is not none) >= max_devices { fail Refusal.rig_full }
 
   @ports.at_to_edit(path).plugged = model
-  for port in ports_of(path, model) { @ports.put(port, Port {}) }
-
+  add_ports(path, model.hub, edit @ports)
   @journal.record(path, :plugged)
-  @settle(path)
+  settle(path, edit @ports, @bounces, edit @bus, edit @journal)
 }
 
 // A hub takes its ports with it, and everything that's plugged into them.
@@ -70,12 +103,8 @@ pub fn Rig.unplug(edit self, path: PortPath) {
 
   if @port(path).plugged is none { fail Refusal.empty }
 
-  @disconnect(path)
-  for port in @ports.keys_where((port, _) => paths.is_below(port, path)) {
-    @ports.remove(port)
-    @journal.forget_port(port)
-  }
-
+  disconnect(path, edit @bus, edit @journal)
+  remove_ports_below(path, edit @ports, edit @journal)
   @ports.at_to_edit(path).plugged = none
   @bounces.stop_within(path)
   @journal.record(path, :unplugged)
@@ -88,14 +117,14 @@ spec fn Rig.shows_change(self, path: PortPath, seen: Stamp) -> Bool {
 }
 
 pub fn Rig.switch(edit self, path: PortPath, is_on: Bool) {
-  @port_to_edit(path).is_switched_on = is_on
-  @settle(path)
+  port_to_edit(edit @ports, path).is_switched_on = is_on
+  settle(path, edit @ports, @bounces, edit @bus, edit @journal)
 }
 
 // The fault is in the port, so it outlasts whatever is plugged in.
 pub fn Rig.set_short(edit self, path: PortPath, is_shorted: Bool) {
-  @port_to_edit(path).is_shorted = is_shorted
-  @settle(path)
+  port_to_edit(edit @ports, path).is_shorted = is_shorted
+  settle(path, edit @ports, @bounces, edit @bus, edit @journal)
 }
 
 pub fn Rig.bounce(
@@ -107,14 +136,17 @@ pub fn Rig.bounce(
 ) {
   if @port(path).plugged is none { fail Refusal.empty }
   @bounces.start(path, count, gap_ms, now)
-  @settle(path)
+  settle(path, edit @ports, @bounces, edit @bus, edit @journal)
 }
 
 pub fn Rig.is_behind(self, now: MonotonicTime) -> Bool { @bounces.has_due_edge(now) }
 
 // Plays out a batch of the bounces that are due. Call it for as long as `is_behind`.
 pub fn Rig.catch_up(edit self, now: MonotonicTime) {
-  for _ in 0..edges_per_batch { @settle(@bounces.take_due_edge(now) else return) }
+  for _ in 0..edges_per_batch {
+    path = @bounces.take_due_edge(now) else return
+    settle(path, edit @ports, @bounces, edit @bus, edit @journal)
+  }
 }
 
 pub fn Rig.sleep(edit self, path: PortPath) { @set_asleep(@peripheral_at(path), true) }
@@ -154,12 +186,32 @@ pub fn Rig.clear(edit self, path: PortPath, seen: Stamp, flags: [Flag]) {
 pub fn Rig.configure(edit self, handle: Handle) {
   device = @reach(handle)
   @bus.configure(handle)
-  for port in ports_of(device.path, device.model) { @settle(port) }
+  hub_ports = ports_of(device.path, device.model.hub)
+  for at, port in hub_ports {
+    invariant every path: PortPath {
+      (hub_ports[at..].has(path) and @bus.at(path)?.model == (old @bus).at(path)?.model)
+        or is_settled(path, @ports, @bounces, @bus)
+    }
+
+    invariant every path: PortPath {
+      @ports.has(path) == (old @ports).has(path)
+        and plugged_at(path, @ports) == plugged_at(path, old @ports)
+    }
+
+    settle(port, edit @ports, @bounces, edit @bus, edit @journal)
+  }
 }
 
 pub fn Rig.unconfigure(edit self, handle: Handle) {
   device = @reach(handle)
-  for port in ports_of(device.path, device.model) { @disconnect(port) }
+  for at, port in ports_of(device.path, device.model.hub) {
+    invariant every path: PortPath {
+      is_done = paths.is_below(path, device.path) and path[device.path.size] <= at
+      @bus.at(path) == if is_done { none } else { (old @bus).at(path) }
+    }
+
+    disconnect(port, edit @bus, edit @journal)
+  }
 
   @bus.unconfigure(handle)
 }
@@ -206,35 +258,104 @@ fn Rig.set_asleep(edit self, device: Device, is_asleep: Bool) {
 }
 
 // Returns the ports that a device at `path` has, which are none unless it's a hub.
-fn ports_of(path: PortPath, model: Model) -> List<PortPath> {
-  hub = model.hub else return []
-  List.filled_by(hub.ports, at => path + [PortNumber(at + 1)])
+fn ports_of(path: PortPath, hub: Hub?) -> List<PortPath> {
+  claim every port: PortPath { result.has(port) == is_port_of(port, path, hub) }
+
+  List.filled_by(hub?.ports else 0, at => path + [PortNumber(at + 1)])
 }
 
-fn Rig.has_power(self, path: PortPath) -> Bool {
-  @ports.at(path).is_switched_on and @bus.supplies(path)
+fn add_ports(path: PortPath, hub: Hub?, edit ports: Ports) {
+  claim every port: PortPath {
+    ports.get(port) == if is_port_of(port, path, hub) { Port {} } else { (old ports).get(port) }
+  }
+
+  added = ports_of(path, hub)
+  for at, port in added {
+    invariant every other: PortPath {
+      ports.get(other) == if added[..at].has(other) { Port {} } else { (old ports).get(other) }
+    }
+
+    ports.put(port, Port {})
+  }
+}
+
+fn remove_ports_below(path: PortPath, edit ports: Ports, edit journal: Journal) {
+  claim every port: PortPath {
+    ports.get(port) == if paths.is_below(port, path) { none } else { (old ports).get(port) }
+  }
+
+  claim journal.last_stamp == old journal.last_stamp
+
+  removed = ports.keys_where((port, _) => paths.is_below(port, path))
+  prove every port: PortPath {
+    removed.has(port) == (ports.has(port) and paths.is_below(port, path))
+  }
+
+  for at, port in removed {
+    invariant every other: PortPath {
+      ports.get(other) == if removed[..at].has(other) { none } else { (old ports).get(other) }
+    }
+
+    ports.remove(port)
+    journal.forget_port(port)
+  }
+}
+
+fn has_power(path: PortPath, ports: Ports, bus: Bus) -> Bool {
+  ports.at(path).is_switched_on and bus.supplies(path)
 }
 
 // Works out what follows from the state of a port. A short trips its switch as soon as there's
 // power, and its device appears on the bus or vanishes from it.
-fn Rig.settle(edit self, path: PortPath) {
-  claim @journal.follows(old @journal)
-
-  if @has_power(path) and @ports.at(path).is_shorted {
-    @ports.at_to_edit(path).is_switched_on = false
-    @journal.record(path, :tripped)
+//
+// This takes the rig's fields and not the Rig, whose claims don't hold until the port has settled.
+fn settle(
+  path: PortPath,
+  edit ports: Ports,
+  bounces: Bounces,
+  edit bus: Bus,
+  edit journal: Journal,
+) {
+  proved require ports.has(path) and path.size > 0
+  proved require if bus.at(path) is some(device) { plugged_at(path, ports) == device.model }
+  claim every port: PortPath {
+    if port == path or is_settled(port, old ports, bounces, old bus) {
+      is_settled(port, ports, bounces, bus)
+    }
   }
 
-  if @has_power(path) and not @bounces.is_open(path) and @ports.at(path).plugged is some(model) {
-    // allow(slow-guard): checking that the port is free costs no more than `device_at` does
-    if @bus.device_at(path) is none { @journal.record(path, :appeared, @bus.connect(path, model)) }
+  claim every port: PortPath {
+    ports.has(port) == (old ports).has(port)
+      and plugged_at(port, ports) == plugged_at(port, old ports)
+  }
+
+  claim every port: PortPath {
+    path.is_prefix_of(port) or bus.at(port) == (old bus).at(port)
+  }
+
+  claim journal.follows(old journal)
+
+  if has_power(path, ports, bus) and ports.at(path).is_shorted {
+    ports.at_to_edit(path).is_switched_on = false
+    journal.record(path, :tripped)
+  }
+
+  if has_power(path, ports, bus)
+      and not bounces.is_open(path)
+      and ports.at(path).plugged is some(model) {
+    if bus.device_at(path) is none { journal.record(path, :appeared, bus.connect(path, model)) }
   } else {
-    @disconnect(path)
+    disconnect(path, edit bus, edit journal)
   }
 }
 
-fn Rig.disconnect(edit self, path: PortPath) {
-  claim @journal.follows(old @journal)
+fn disconnect(path: PortPath, edit bus: Bus, edit journal: Journal) {
+  claim every port: PortPath {
+    bus.at(port) == if path.is_prefix_of(port) { none } else { (old bus).at(port) }
+  }
 
-  for device in @bus.disconnect(path) { @journal.record(device.path, :vanished, device.handle) }
+  claim bus.devices == (old bus.devices).filter(device => not path.is_prefix_of(device.path))
+  claim journal.follows(old journal)
+
+  for device in bus.disconnect(path) { journal.record(device.path, :vanished, device.handle) }
 }
