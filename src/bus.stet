@@ -56,6 +56,26 @@ pub type Bus {
         or any was in old @devices { was.handle == device.handle and was.path == device.path }
     }
   }
+  claim every method { @follows(old self) }
+
+// The handle's device has vanished, and its number is too low to be given out again.
+pub spec fn Bus.is_retired(self, handle: Handle) -> Bool {
+  opaque
+  handle <= @last_handle and every device in @devices { device.handle != handle }
+}
+
+// Each device that `earlier` had is still at its port or has had its handle retired, and a retired
+// handle has stayed so.
+pub spec fn Bus.follows(self, earlier: Bus) -> Bool {
+  every port: PortPath {
+    if earlier.at(port) is some(device) {
+      @at(port)?.handle == device.handle or @is_retired(device.handle)
+    }
+  }
+    and every handle: Handle {
+      if earlier.is_retired(handle) { @is_retired(handle) }
+    }
+}
 
 // What the configured devices below a hub take between them.
 spec fn load(devices: [Device], hub: PortPath, resource: Resource) -> Int {
@@ -115,6 +135,7 @@ pub fn Bus.device_at(self, path: PortPath) -> read Device? {
 pub fn Bus.device(self, handle: Handle) -> Device {
   claim succeeds == @devices.any(device => device.handle == handle)
   claim if succeeds { result.handle == handle and @at(result.path) == result }
+  claim if @is_retired(handle) { fails Refusal.gone }
 
   @devices[@index_of(handle)]
 }

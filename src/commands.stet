@@ -4,11 +4,18 @@ import ./hardware { Amounts }
 import ./journal { Event, Stamp }
 import ./paths { PortPath }
 import ./protocol { Change, Query }
+import ./refusal { Refusal }
 import ./rig { Rig }
 import ./tokens { Run }
 
 // The reply lists the events that the change caused.
 pub fn apply(edit rig: Rig, change: Change, run: Run, now: MonotonicTime) -> Text {
+  // **Old handles.** A handle is retired when its device vanishes, and is refused from then on.
+  claim rig.bus.follows(old rig.bus)
+  claim if change.handle() is some(handle) and (old rig.bus).is_retired(handle) {
+    fails Refusal.gone
+  }
+
   before = rig.journal.last_stamp
   match change {
     :plug(path, model) => rig.plug(path, model)
@@ -30,6 +37,17 @@ pub fn apply(edit rig: Rig, change: Change, run: Run, now: MonotonicTime) -> Tex
 }
 
 pub fn answer(rig: Rig, query: Query, run: Run) -> Text {
+  claim if query is :ping(handle) and rig.bus.is_retired(handle) { fails Refusal.gone }
+
+  // A ping is answered just when the device is there, awake and not in a suspended branch.
+  claim if query is :ping(handle) {
+    succeeds == any device in rig.bus.devices {
+      device.handle == handle and not device.is_asleep and every above in rig.bus.devices {
+        not (above.is_suspended and above.path.is_prefix_of(device.path))
+      }
+    }
+  }
+
   lines = match query {
     :poll(path) => port_line(rig, path, rig.bus.device_at(path), run)
     :poll_all => port_lines(rig, rig.port_paths(), run)

@@ -24,6 +24,14 @@ pub type Change =
   | resume(Handle)
   | clear(path: PortPath, seen: Stamp, flags: List<Flag>)
 
+pub spec fn Change.handle(self) -> Handle? {
+  match self {
+    :configure(handle) | :unconfigure(handle) | :suspend(handle) | :resume(handle) => handle
+    :plug(_, _) | :unplug(_) | :switch(_, _) | :short(_) | :repair(_) | :bounce(_, _, _) => none
+    :sleep(_) | :wake(_) | :clear(_, _, _) => none
+  }
+}
+
 pub type Query =
   | poll(PortPath)
   | poll_all

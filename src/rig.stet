@@ -30,6 +30,8 @@ pub type Rig {
   claim every path: PortPath {
     if @bounces.is_bouncing(path) { plugged_at(path, @ports) is not none }
   }
+  // **Old handles.** Whatever makes a device vanish retires its handle, and nothing brings it back.
+  claim every method { @bus.follows(old @bus) }
 
 // A device is on the bus just when it's plugged in, its contact is closed, its port is on and not
 // shorted, and its hub is configured. A shorted port never has power.
@@ -184,6 +186,8 @@ pub fn Rig.clear(edit self, path: PortPath, seen: Stamp, flags: [Flag]) {
 
 // Configuring a hub powers its ports, so the devices in them appear.
 pub fn Rig.configure(edit self, handle: Handle) {
+  claim if (old @bus).is_retired(handle) { fails Refusal.gone }
+
   device = @reach(handle)
   @bus.configure(handle)
   hub_ports = ports_of(device.path, device.model.hub)
@@ -203,6 +207,8 @@ pub fn Rig.configure(edit self, handle: Handle) {
 }
 
 pub fn Rig.unconfigure(edit self, handle: Handle) {
+  claim if (old @bus).is_retired(handle) { fails Refusal.gone }
+
   device = @reach(handle)
   for at, port in ports_of(device.path, device.model.hub) {
     invariant every path: PortPath {
@@ -333,7 +339,7 @@ fn settle(
     path.is_prefix_of(port) or bus.at(port) == (old bus).at(port)
   }
 
-  claim journal.follows(old journal)
+  claim bus.follows(old bus) and journal.follows(old journal)
 
   if has_power(path, ports, bus) and ports.at(path).is_shorted {
     ports.at_to_edit(path).is_switched_on = false
@@ -355,7 +361,7 @@ fn disconnect(path: PortPath, edit bus: Bus, edit journal: Journal) {
   }
 
   claim bus.devices == (old bus.devices).filter(device => not path.is_prefix_of(device.path))
-  claim journal.follows(old journal)
+  claim bus.follows(old bus) and journal.follows(old journal)
 
   for device in bus.disconnect(path) { journal.record(device.path, :vanished, device.handle) }
 }
