@@ -173,6 +173,14 @@ pub fn Bus.disconnect(edit self, path: PortPath) -> List<Device> {
   claim @devices == (old @devices).filter(device => not path.is_prefix_of(device.path))
   claim is_permutation(result, (old @devices).filter(device => path.is_prefix_of(device.path)))
   claim is_children_first(result)
+  claim every device in result {
+    path.is_prefix_of(device.path) and (old self).at(device.path) == device
+  }
+
+  claim every port: PortPath {
+    if path.is_prefix_of(port) and (old self).at(port) is some(device) { result.has(device) }
+  }
+
   claim every port: PortPath {
     @at(port) == if path.is_prefix_of(port) { none } else { (old self).at(port) }
   }

@@ -1,7 +1,7 @@
 // Carries out a request on the rig, and words the reply.
 import ./bus { Bus, Device }
 import ./hardware { Amounts }
-import ./journal { Event, Stamp }
+import ./journal { Event, Journal, Stamp }
 import ./paths { PortPath }
 import ./protocol { Change, Query }
 import ./refusal { Refusal }
@@ -14,6 +14,12 @@ pub fn apply(edit rig: Rig, change: Change, run: Run, now: MonotonicTime) -> Tex
   claim rig.bus.follows(old rig.bus)
   claim if change.handle() is some(handle) and (old rig.bus).is_retired(handle) {
     fails Refusal.gone
+  }
+
+  // **Events.** The reply has each event that the change added to the history, in order.
+  claim (old rig.journal.history).is_prefix_of(rig.journal.history)
+  claim if succeeds {
+    is_listing(result, rig.journal, old rig.journal.last_stamp, run)
   }
 
   before = rig.journal.last_stamp
@@ -33,7 +39,7 @@ pub fn apply(edit rig: Rig, change: Change, run: Run, now: MonotonicTime) -> Tex
     :clear(path, seen, flags) => rig.clear(path, seen, flags)
   }
 
-  event_lines(rig, before, run) + "ok\n"
+  event_lines(rig.journal.events_after(before), run) + "ok\n"
 }
 
 pub fn answer(rig: Rig, query: Query, run: Run) -> Text {
@@ -48,6 +54,10 @@ pub fn answer(rig: Rig, query: Query, run: Run) -> Text {
     }
   }
 
+  claim if succeeds and query is :events(after) {
+    is_listing(result, rig.journal, after else rig.journal.horizon(), run)
+  }
+
   lines = match query {
     :poll(path) => port_line(rig, path, rig.bus.device_at(path), run)
     :poll_all => port_lines(rig, rig.port_paths(), run)
@@ -59,7 +69,7 @@ pub fn answer(rig: Rig, query: Query, run: Run) -> Text {
       )
     }
     :budgets => budget_lines(rig.bus)
-    :events(after) => event_lines(rig, after else rig.journal.horizon(), run)
+    :events(after) => event_lines(rig.journal.events_after(after else rig.journal.horizon()), run)
     :ping(handle) => {
       _ = rig.reach(handle)
       ""
@@ -69,8 +79,14 @@ pub fn answer(rig: Rig, query: Query, run: Run) -> Text {
   lines + "ok\n"
 }
 
-fn event_lines(rig: Rig, after: Stamp, run: Run) -> Text {
-  rig.journal.events_after(after).map(event => event_line(event, run)).join("")
+spec fn is_listing(reply: Str, journal: Journal, after: Stamp, run: Run) -> Bool {
+  after <= journal.history.size and reply == event_lines(journal.history[after..], run) + "ok\n"
+}
+
+fn event_lines(events: [Event], run: Run) -> Text {
+  claim result.bytes == events.flat_map(event => event_line(event, run).bytes)
+
+  events.map(event => event_line(event, run)).join("")
 }
 
 fn event_line(event: Event, run: Run) -> Text {

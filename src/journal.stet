@@ -1,5 +1,5 @@
 // What has happened at the rig's ports: the change flags on each, and the latest events in order.
-import shared_state { Queue, Table, Visitor }
+import shared_state { Table, Visitor }
 import ./bus { Handle }
 import ./paths { PortPath }
 import ./refusal { Refusal }
@@ -28,14 +28,63 @@ pub data Event { stamp: Stamp, path: PortPath, happening: Happening, handle: Han
 
 pub type Journal {
   pub readonly last_stamp: Stamp = 0,
-  recent: Queue<Event> = Queue(),
+  // every event of this run, which only claims can read
+  pub readonly history: ProofOnly<List<Event>> = proof_only([]),
+  // the latest of those. This isn't a Queue, since a proof can't follow a Queue's size.
+  recent: Table<Stamp, Event> = Table(),
   // those that are up, and when each was last raised
   flags: Table<(PortPath, Flag), Stamp> = Table(),
   // each port's latest event, even if it was cleared
   port_stamps: Table<PortPath, Stamp> = Table(),
 }
+  claim @history.size == @last_stamp
+  claim every at, event in @history { event.stamp == at + 1 }
+  claim every stamp: Stamp {
+    is_kept = stamp > 0 and @last_stamp - max_events < stamp <= @last_stamp
+    @recent.get(stamp) == if is_kept { @history[stamp - 1] } else { none }
+  }
+  // **Children first.** That's the order in which callers hear of devices vanishing.
+  claim is_in_order(@history)
 
-pub fn Journal.new() -> Journal { Journal {} }
+// The handle that a caller who has followed these events believes is at the port.
+pub spec fn handle_heard(events: [Event], port: PortPath) -> Handle? {
+  last = events.last() else return none
+  if last.path == port and last.happening is :appeared { return last.handle }
+  if last.path == port and last.happening is :vanished { return none }
+  handle_heard(events[..events.size - 1], port)
+}
+
+// Each event makes sense to a caller who has followed those before it.
+spec fn is_in_order(events: [Event]) -> Bool {
+  last = events.last() else return true
+  earlier = events[..events.size - 1]
+  is_in_order(earlier) and can_come_next(earlier, last.path, last.happening, last.handle)
+}
+
+// A device appears at a free port. It vanishes with the handle that it appeared with, and only
+// after everything below it has.
+spec fn can_come_next(
+  earlier: [Event],
+  path: PortPath,
+  happening: Happening,
+  handle: Handle?,
+) -> Bool {
+  match happening {
+    :appeared => handle is not none and handle_heard(earlier, path) is none
+    :vanished => {
+      handle is not none and handle_heard(earlier, path) == handle and every port: PortPath {
+        if paths.is_below(port, path) { handle_heard(earlier, port) is none }
+      }
+    }
+    :plugged | :unplugged | :tripped | :suspended | :resumed | :slept | :woke => true
+  }
+}
+
+pub fn Journal.new() -> Journal {
+  claim result.history.size == 0
+
+  Journal {}
+}
 
 pub fn Journal.visit_tables(edit self, edit visitor: Visitor) {
   @recent.visit(edit visitor)
@@ -44,6 +93,16 @@ pub fn Journal.visit_tables(edit self, edit visitor: Visitor) {
 }
 
 pub fn Journal.record(edit self, path: PortPath, happening: Happening, handle: Handle? = none) {
+  proved require can_come_next(@history, path, happening, handle)
+  claim @history == old @history + [Event { stamp: @last_stamp, path, happening, handle }]
+  claim every port: PortPath {
+    handle_heard(@history, port) == match happening {
+      :appeared if port == path => handle
+      :vanished if port == path => none
+      else => handle_heard(old @history, port)
+    }
+  }
+
   // **Flags.** An event raises its flag with a stamp that nobody has seen, and lowers none.
   claim @last_stamp == old @last_stamp + 1
   claim @raised_at(path, happening.flag) == @last_stamp and @port_stamp(path) == @last_stamp
@@ -52,8 +111,11 @@ pub fn Journal.record(edit self, path: PortPath, happening: Happening, handle: H
   @last_stamp += 1
   @flags.put((path, happening.flag), @last_stamp)
   @port_stamps.put(path, @last_stamp)
-  @recent.push_back(Event { stamp: @last_stamp, path, happening, handle })
-  if @recent.size() > max_events { @recent.pop_front() }
+
+  event = Event { stamp: @last_stamp, path, happening, handle }
+  @history = proof_only(@history + [event])
+  @recent.put(@last_stamp, event)
+  if @last_stamp > max_events { @recent.remove(@last_stamp - max_events) }
 }
 
 // ## Flags
@@ -71,7 +133,7 @@ pub fn Journal.port_stamp(self, path: PortPath) -> Stamp { @port_stamps.get(path
 
 // Only events have happened since `earlier`, so each flag is as it was or has been raised again.
 pub spec fn Journal.follows(self, earlier: Journal) -> Bool {
-  @last_stamp >= earlier.last_stamp and every port: PortPath {
+  earlier.history.is_prefix_of(@history) and every port: PortPath {
     every flag: Flag {
       @raised_at(port, flag) == earlier.raised_at(port, flag)
         or (@raised_at(port, flag) is some(stamp) and stamp > earlier.last_stamp)
@@ -111,17 +173,15 @@ pub fn Journal.forget_port(edit self, path: PortPath) {
 // ## Events
 
 // Returns the stamp that comes just before the oldest event that's still kept.
-pub fn Journal.horizon(self) -> Stamp { @last_stamp - @recent.size() }
+pub fn Journal.horizon(self) -> Stamp { max(@last_stamp - max_events, 0) }
 
 // Returns all the events after `stamp`, and fails rather than leave any out.
 pub fn Journal.events_after(self, stamp: Stamp) -> List<Event> {
+  claim succeeds == (0 <= @last_stamp - stamp <= max_events)
+  claim if succeeds { result == @history[stamp..] }
+
   if stamp > @last_stamp { fail Refusal.bad_stamp }
   if stamp < @horizon() { fail Refusal.events_lost }
 
-  var events = List<Event>()
-  for at in (stamp - @horizon())..@recent.size() {
-    events.push(@recent.get(at) else panic("the index is within the queue"))
-  }
-
-  events
+  List.filled_by(@last_stamp - stamp, at => copy @recent.at(stamp + at + 1))
 }

@@ -4,7 +4,7 @@ import shared_state { SharedState, Table, Visitor }
 import ./bounces { BounceCount, Bounces, GapMs }
 import ./bus { Bus, Device, Handle }
 import ./hardware { Hub, Model, PortNumber }
-import ./journal { Flag, Journal, Stamp }
+import ./journal { Flag, Journal, Stamp, handle_heard }
 import ./paths { PortPath, hub_of }
 import ./refusal { Refusal }
 
@@ -30,6 +30,9 @@ pub type Rig {
   claim every path: PortPath {
     if @bounces.is_bouncing(path) { plugged_at(path, @ports) is not none }
   }
+  // **Events.** A caller who follows the events knows just what's on the bus.
+  claim is_told(@bus, @journal)
+  claim every method { (old @journal.history).is_prefix_of(@journal.history) }
   // **Old handles.** Whatever makes a device vanish retires its handle, and nothing brings it back.
   claim every method { @bus.follows(old @bus) }
 
@@ -54,6 +57,10 @@ spec fn is_port_of(port: PortPath, path: PortPath, plugged: Hub?) -> Bool {
     and port.size > 0
     and hub_of(port) == path
     and port[port.size - 1] <= hub.ports
+}
+
+spec fn is_told(bus: Bus, journal: Journal) -> Bool {
+  every port: PortPath { handle_heard(journal.history, port) == bus.at(port)?.handle }
 }
 
 spec fn plugged_at(path: PortPath, ports: Ports) -> Model? { ports.get(path)?.plugged }
@@ -290,7 +297,7 @@ fn remove_ports_below(path: PortPath, edit ports: Ports, edit journal: Journal) 
     ports.get(port) == if paths.is_below(port, path) { none } else { (old ports).get(port) }
   }
 
-  claim journal.last_stamp == old journal.last_stamp
+  claim journal.history == old journal.history
 
   removed = ports.keys_where((port, _) => paths.is_below(port, path))
   prove every port: PortPath {
@@ -322,7 +329,7 @@ fn settle(
   edit bus: Bus,
   edit journal: Journal,
 ) {
-  proved require ports.has(path) and path.size > 0
+  proved require ports.has(path) and path.size > 0 and is_told(bus, journal)
   proved require if bus.at(path) is some(device) { plugged_at(path, ports) == device.model }
   claim every port: PortPath {
     if port == path or is_settled(port, old ports, bounces, old bus) {
@@ -339,7 +346,7 @@ fn settle(
     path.is_prefix_of(port) or bus.at(port) == (old bus).at(port)
   }
 
-  claim bus.follows(old bus) and journal.follows(old journal)
+  claim bus.follows(old bus) and journal.follows(old journal) and is_told(bus, journal)
 
   if has_power(path, ports, bus) and ports.at(path).is_shorted {
     ports.at_to_edit(path).is_switched_on = false
@@ -356,12 +363,21 @@ fn settle(
 }
 
 fn disconnect(path: PortPath, edit bus: Bus, edit journal: Journal) {
+  proved require is_told(bus, journal)
   claim every port: PortPath {
     bus.at(port) == if path.is_prefix_of(port) { none } else { (old bus).at(port) }
   }
 
   claim bus.devices == (old bus.devices).filter(device => not path.is_prefix_of(device.path))
-  claim bus.follows(old bus) and journal.follows(old journal)
+  claim bus.follows(old bus) and journal.follows(old journal) and is_told(bus, journal)
 
-  for device in bus.disconnect(path) { journal.record(device.path, :vanished, device.handle) }
+  vanished = bus.disconnect(path)
+  for at, device in vanished {
+    invariant every port: PortPath {
+      is_done = any done in 0..at { vanished[done].path == port }
+      handle_heard(journal.history, port) == if is_done { none } else { (old bus).at(port)?.handle }
+    }
+
+    journal.record(device.path, :vanished, device.handle)
+  }
 }
