@@ -1,7 +1,7 @@
 // Carries out a request on the rig, and words the reply.
 import ./bus { Bus, Device }
 import ./hardware { Amounts }
-import ./journal { Event, Journal, Stamp }
+import ./journal { Event, Flag, Journal, Stamp }
 import ./paths { PortPath }
 import ./protocol { Change, Query }
 import ./refusal { Refusal }
@@ -22,6 +22,26 @@ pub fn apply(edit rig: Rig, change: Change, run: Run, now: MonotonicTime) -> Tex
     is_listing(result, rig.journal, old rig.journal.last_stamp, run)
   }
 
+  // **Flags.** A plug or an unplug raises one. Only the two changes in `may_lower` undo that.
+  claim if succeeds and change is :plug(path, _) | :unplug(path) {
+    rig.journal.is_raised_since(old rig.journal.last_stamp, path, :connection)
+  }
+
+  claim every port: PortPath {
+    every flag: Flag {
+      if (old rig.journal).raised_at(port, flag) is some(was)
+          and not may_lower(change, port, flag, was) {
+        rig.journal.raised_at(port, flag) is some(stamp) and stamp >= was
+      }
+    }
+  }
+
+  // A port's stamp never goes back, so a change still shows after another caller's clear.
+  claim every port: PortPath {
+    (change is :unplug(hub) and paths.is_below(port, hub))
+      or rig.journal.port_stamp(port) >= (old rig.journal).port_stamp(port)
+  }
+
   before = rig.journal.last_stamp
   match change {
     :plug(path, model) => rig.plug(path, model)
@@ -40,6 +60,14 @@ pub fn apply(edit rig: Rig, change: Change, run: Run, now: MonotonicTime) -> Tex
   }
 
   event_lines(rig.journal.events_after(before), run) + "ok\n"
+}
+
+spec fn may_lower(change: Change, port: PortPath, flag: Flag, raised_at: Stamp) -> Bool {
+  match change {
+    :clear(path, seen, flags) => path == port and flags.has(flag) and seen >= raised_at
+    :unplug(hub) => paths.is_below(port, hub)
+    else => false
+  }
 }
 
 pub fn answer(rig: Rig, query: Query, run: Run) -> Text {

@@ -43,6 +43,12 @@ pub type Journal {
     is_kept = stamp > 0 and @last_stamp - max_events < stamp <= @last_stamp
     @recent.get(stamp) == if is_kept { @history[stamp - 1] } else { none }
   }
+  // A poll's stamp covers each flag that it shows, and is below the stamp of any later event.
+  claim every port: PortPath {
+    @port_stamp(port) <= @last_stamp and every flag: Flag {
+      if @raised_at(port, flag) is some(stamp) { stamp <= @port_stamp(port) }
+    }
+  }
   // **Children first.** That's the order in which callers hear of devices vanishing.
   claim is_in_order(@history)
 
@@ -107,6 +113,15 @@ pub fn Journal.record(edit self, path: PortPath, happening: Happening, handle: H
   claim @last_stamp == old @last_stamp + 1
   claim @raised_at(path, happening.flag) == @last_stamp and @port_stamp(path) == @last_stamp
   claim @follows(old self)
+  claim every port: PortPath {
+    if port == path {
+      every flag: Flag {
+        flag == happening.flag or @raised_at(port, flag) == (old self).raised_at(port, flag)
+      }
+    } else {
+      @is_same_at(old self, port)
+    }
+  }
 
   @last_stamp += 1
   @flags.put((path, happening.flag), @last_stamp)
@@ -131,14 +146,33 @@ pub fn Journal.flags_up(self, path: PortPath) -> List<Flag> {
 
 pub fn Journal.port_stamp(self, path: PortPath) -> Stamp { @port_stamps.get(path) else 0 }
 
-// Only events have happened since `earlier`, so each flag is as it was or has been raised again.
+// The port has the flags and the stamp that it had in `earlier`.
+pub spec fn Journal.is_same_at(self, earlier: Journal, port: PortPath) -> Bool {
+  @port_stamp(port) == earlier.port_stamp(port)
+    and every flag: Flag { @raised_at(port, flag) == earlier.raised_at(port, flag) }
+}
+
+// **Visibility.** A caller who last polled at `seen` finds the flag up, and can't clear it with
+// that stamp.
+pub spec fn Journal.is_raised_since(self, seen: Stamp, port: PortPath, flag: Flag) -> Bool {
+  @raised_at(port, flag) is some(stamp) and stamp > seen
+}
+
+// Only events have happened since `earlier`.
 pub spec fn Journal.follows(self, earlier: Journal) -> Bool {
-  earlier.history.is_prefix_of(@history) and every port: PortPath {
-    every flag: Flag {
-      @raised_at(port, flag) == earlier.raised_at(port, flag)
-        or (@raised_at(port, flag) is some(stamp) and stamp > earlier.last_stamp)
+  earlier.history.is_prefix_of(@history) and every port: PortPath { @follows_at(earlier, port) }
+}
+
+// Each of the port's flags is as it was or has been raised again, and so it is with its stamp. If
+// its device has changed, the connection flag shows that.
+pub spec fn Journal.follows_at(self, earlier: Journal, port: PortPath) -> Bool {
+  since = earlier.last_stamp
+  has_same_device = handle_heard(@history, port) == handle_heard(earlier.history, port)
+  (has_same_device or @is_raised_since(since, port, :connection))
+    and (@port_stamp(port) == earlier.port_stamp(port) or @port_stamp(port) > since)
+    and every flag: Flag {
+      @raised_at(port, flag) == earlier.raised_at(port, flag) or @is_raised_since(since, port, flag)
     }
-  }
 }
 
 // `seen` is the stamp that the caller last polled. A flag that has been raised since stays up.
@@ -165,6 +199,9 @@ pub fn Journal.clear(edit self, path: PortPath, flag: Flag, seen: Stamp) {
 
 // Call this when a port no longer exists.
 pub fn Journal.forget_port(edit self, path: PortPath) {
+  claim @port_stamp(path) == 0 and every flag: Flag { @raised_at(path, flag) is none }
+  claim every port: PortPath { port == path or @is_same_at(old self, port) }
+
   for flag in Flag.all { @flags.remove((path, flag)) }
 
   @port_stamps.remove(path)

@@ -35,6 +35,18 @@ pub type Rig {
   claim every method { (old @journal.history).is_prefix_of(@journal.history) }
   // **Old handles.** Whatever makes a device vanish retires its handle, and nothing brings it back.
   claim every method { @bus.follows(old @bus) }
+  // **Flags.** Nothing else lowers one. These two say below just which ones they lower.
+  claim every method except [clear, unplug] { @journal.follows(old @journal) }
+  // **Visibility.** Whenever a port's device comes, goes or is replaced, its flag is raised anew.
+  claim every method {
+    every path: PortPath {
+      is_same = plugged_at(path, @ports) == plugged_at(path, old @ports)
+        and @bus.at(path)?.handle == (old @bus).at(path)?.handle
+      is_same
+        or not @ports.has(path)
+        or @journal.is_raised_since(old @journal.last_stamp, path, :connection)
+    }
+  }
 
 // A device is on the bus just when it's plugged in, its contact is closed, its port is on and not
 // shorted, and its hub is configured. A shorted port never has power.
@@ -91,7 +103,9 @@ fn port_to_edit(edit ports: Ports, path: PortPath) -> edit Port fails Refusal {
 // ## What happens at the bench
 
 pub fn Rig.plug(edit self, path: PortPath, model: Model) {
-  claim if succeeds { @shows_change(path, old @journal.last_stamp) }
+  claim if succeeds {
+    @journal.is_raised_since(old @journal.last_stamp, path, :connection)
+  }
 
   if @port(path).plugged is not none { fail Refusal.occupied }
   if model.hub is not none and path.size >= paths.max_depth { fail Refusal.too_deep }
@@ -105,9 +119,18 @@ pub fn Rig.plug(edit self, path: PortPath, model: Model) {
 
 // A hub takes its ports with it, and everything that's plugged into them.
 pub fn Rig.unplug(edit self, path: PortPath) {
-  claim if succeeds { @shows_change(path, old @journal.last_stamp) }
+  claim if succeeds {
+    @journal.is_raised_since(old @journal.last_stamp, path, :connection)
+  }
+
   claim if succeeds {
     @bus.devices == (old @bus.devices).filter(device => not path.is_prefix_of(device.path))
+  }
+
+  // It leaves alone all that's outside the branch, and lowers none of its own port's flags.
+  claim every port: PortPath { path.is_prefix_of(port) or @is_same_at(old self, port) }
+  claim every port: PortPath {
+    paths.is_below(port, path) or @journal.follows_at(old @journal, port)
   }
 
   if @port(path).plugged is none { fail Refusal.empty }
@@ -119,10 +142,13 @@ pub fn Rig.unplug(edit self, path: PortPath) {
   @journal.record(path, :unplugged)
 }
 
-// **Visibility.** A caller who last polled at `seen` finds the port's connection flag up, and can't
-// clear it with that stamp.
-spec fn Rig.shows_change(self, path: PortPath, seen: Stamp) -> Bool {
-  @journal.raised_at(path, :connection) is some(stamp) and stamp > seen
+// The port, its contact, its device and its flags are all as they were in `earlier`.
+spec fn Rig.is_same_at(self, earlier: Rig, path: PortPath) -> Bool {
+  @ports.get(path) == earlier.ports.get(path)
+    and @bounces.is_open(path) == earlier.bounces.is_open(path)
+    and @bounces.is_bouncing(path) == earlier.bounces.is_bouncing(path)
+    and @bus.at(path) == earlier.bus.at(path)
+    and @journal.is_same_at(earlier.journal, path)
 }
 
 pub fn Rig.switch(edit self, path: PortPath, is_on: Bool) {
@@ -187,8 +213,36 @@ pub fn Rig.clear(edit self, path: PortPath, seen: Stamp, flags: [Flag]) {
     }
   }
 
+  // It lowers each of the named flags that the caller has seen, and no other.
+  claim every port: PortPath {
+    @journal.port_stamp(port) == (old @journal).port_stamp(port) and every flag: Flag {
+      is_named = succeeds and port == path and flags.has(flag)
+      @journal.raised_at(port, flag)
+        == if is_named and not (old @journal).is_raised_since(seen, port, flag) {
+          none
+        } else {
+          (old @journal).raised_at(port, flag)
+        }
+    }
+  }
+
   _ = @port(path)
-  for flag in flags { @journal.clear(path, flag, seen) }
+  for at, flag in flags {
+    invariant at == 0 or seen <= @journal.last_stamp
+    invariant every port: PortPath {
+      @journal.port_stamp(port) == (old @journal).port_stamp(port) and every other: Flag {
+        is_done = port == path and flags[..at].has(other)
+        @journal.raised_at(port, other)
+          == if is_done and not (old @journal).is_raised_since(seen, port, other) {
+            none
+          } else {
+            (old @journal).raised_at(port, other)
+          }
+      }
+    }
+
+    @journal.clear(path, flag, seen)
+  }
 }
 
 // Configuring a hub powers its ports, so the devices in them appear.
@@ -298,6 +352,9 @@ fn remove_ports_below(path: PortPath, edit ports: Ports, edit journal: Journal) 
   }
 
   claim journal.history == old journal.history
+  claim every port: PortPath {
+    paths.is_below(port, path) or journal.is_same_at(old journal, port)
+  }
 
   removed = ports.keys_where((port, _) => paths.is_below(port, path))
   prove every port: PortPath {
@@ -370,6 +427,10 @@ fn disconnect(path: PortPath, edit bus: Bus, edit journal: Journal) {
 
   claim bus.devices == (old bus.devices).filter(device => not path.is_prefix_of(device.path))
   claim bus.follows(old bus) and journal.follows(old journal) and is_told(bus, journal)
+
+  claim every port: PortPath {
+    path.is_prefix_of(port) or journal.is_same_at(old journal, port)
+  }
 
   vanished = bus.disconnect(path)
   for at, device in vanished {
