@@ -264,7 +264,7 @@ pub fn Bus.configure(edit self, handle: Handle) {
   @devices[at].is_configured = true
 }
 
-spec fn Bus.can_afford(self, device: Device) -> Bool {
+pub spec fn Bus.can_afford(self, device: Device) -> Bool {
   @has_room([], @root_budget, device.model.needs) and every above in @devices {
     if above.model.hub is some(hub) and is_below(device.path, above.path) {
       @has_room(above.path, hub.budget, device.model.needs)
@@ -295,6 +295,13 @@ pub fn Bus.unconfigure(edit self, handle: Handle) {
 
   at = @index_of(handle)
   @devices[at].is_configured = false
+}
+
+// The device is awake, and isn't in a suspended branch.
+pub spec fn Bus.can_answer(self, device: Device) -> Bool {
+  not device.is_asleep and every above in @devices {
+    not (above.is_suspended and above.path.is_prefix_of(device.path))
+  }
 }
 
 // Returns the suspended devices at `path` and above it, from the root down.

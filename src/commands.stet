@@ -42,6 +42,9 @@ pub fn apply(edit rig: Rig, change: Change, run: Run, now: MonotonicTime) -> Tex
       or rig.journal.port_stamp(port) >= (old rig.journal).port_stamp(port)
   }
 
+  // **Refusals.** If a change had more events than the journal keeps, its draft would be dropped.
+  claim if fails and not fails Refusal.events_lost { identical(rig, old rig) }
+
   before = rig.journal.last_stamp
   match change {
     :plug(path, model) => rig.plug(path, model)
@@ -75,11 +78,8 @@ pub fn answer(rig: Rig, query: Query, run: Run) -> Text {
 
   // A ping is answered just when the device is there, awake and not in a suspended branch.
   claim if query is :ping(handle) {
-    succeeds == any device in rig.bus.devices {
-      device.handle == handle and not device.is_asleep and every above in rig.bus.devices {
-        not (above.is_suspended and above.path.is_prefix_of(device.path))
-      }
-    }
+    succeeds
+      == any device in rig.bus.devices { device.handle == handle and rig.bus.can_answer(device) }
   }
 
   claim if succeeds and query is :events(after) {

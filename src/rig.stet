@@ -47,6 +47,10 @@ pub type Rig {
         or @journal.is_raised_since(old @journal.last_stamp, path, :connection)
     }
   }
+  // **Refusals.** A refused change leaves the rig as it was.
+  claim every method {
+    if fails { identical(self, old self) }
+  }
 
 // A device is on the bus just when it's plugged in, its contact is closed, its port is on and not
 // shorted, and its hub is configured. A shorted port never has power.
@@ -96,6 +100,8 @@ pub fn Rig.port_paths(self) -> List<PortPath> { @ports.keys().sorted() }
 
 pub fn Rig.port(self, path: PortPath) -> Port { @ports.get(path) else fail Refusal.no_such_port }
 
+fn Rig.device_count(self) -> Int { @ports.count((_, port) => port.plugged is not none) }
+
 fn port_to_edit(edit ports: Ports, path: PortPath) -> edit Port fails Refusal {
   ports.get_to_edit(path) else fail Refusal.no_such_port
 }
@@ -103,13 +109,19 @@ fn port_to_edit(edit ports: Ports, path: PortPath) -> edit Port fails Refusal {
 // ## What happens at the bench
 
 pub fn Rig.plug(edit self, path: PortPath, model: Model) {
+  claim succeeds
+    == ((old @ports).get(path) is some(port)
+      and port.plugged is none
+      and (model.hub is none or path.size < 16)
+      and (old self).device_count() < 1024)
+  claim if succeeds { plugged_at(path, @ports) == model }
   claim if succeeds {
     @journal.is_raised_since(old @journal.last_stamp, path, :connection)
   }
 
   if @port(path).plugged is not none { fail Refusal.occupied }
   if model.hub is not none and path.size >= paths.max_depth { fail Refusal.too_deep }
-  if @ports.count((_, port) => port.plugged is not none) >= max_devices { fail Refusal.rig_full }
+  if @device_count() >= max_devices { fail Refusal.rig_full }
 
   @ports.at_to_edit(path).plugged = model
   add_ports(path, model.hub, edit @ports)
@@ -119,6 +131,13 @@ pub fn Rig.plug(edit self, path: PortPath, model: Model) {
 
 // A hub takes its ports with it, and everything that's plugged into them.
 pub fn Rig.unplug(edit self, path: PortPath) {
+  claim succeeds == (plugged_at(path, old @ports) is not none)
+  claim if succeeds {
+    every port: PortPath {
+      if path.is_prefix_of(port) { plugged_at(port, @ports) is none }
+    }
+  }
+
   claim if succeeds {
     @journal.is_raised_since(old @journal.last_stamp, path, :connection)
   }
@@ -152,12 +171,16 @@ spec fn Rig.is_same_at(self, earlier: Rig, path: PortPath) -> Bool {
 }
 
 pub fn Rig.switch(edit self, path: PortPath, is_on: Bool) {
+  claim succeeds == (old @ports).has(path)
+
   port_to_edit(edit @ports, path).is_switched_on = is_on
   settle(path, edit @ports, @bounces, edit @bus, edit @journal)
 }
 
 // The fault is in the port, so it outlasts whatever is plugged in.
 pub fn Rig.set_short(edit self, path: PortPath, is_shorted: Bool) {
+  claim succeeds == (old @ports).has(path)
+
   port_to_edit(edit @ports, path).is_shorted = is_shorted
   settle(path, edit @ports, @bounces, edit @bus, edit @journal)
 }
@@ -169,6 +192,8 @@ pub fn Rig.bounce(
   gap_ms: GapMs,
   now: MonotonicTime,
 ) {
+  claim succeeds == (plugged_at(path, old @ports) is not none)
+
   if @port(path).plugged is none { fail Refusal.empty }
   @bounces.start(path, count, gap_ms, now)
   settle(path, edit @ports, @bounces, edit @bus, edit @journal)
@@ -188,8 +213,16 @@ pub fn Rig.sleep(edit self, path: PortPath) { @set_asleep(@peripheral_at(path), 
 
 // A peripheral that wakes also resumes whatever is suspended between it and the root.
 pub fn Rig.wake(edit self, path: PortPath) {
+  claim succeeds == ((old @bus).at(path) is some(device) and device.model.hub is none)
+
   peripheral = @peripheral_at(path)
-  for device in @bus.suspended_on_way_to(path) { @set_suspended(device, false) }
+  suspended = @bus.suspended_on_way_to(path)
+  prove every device in suspended { @bus.at(device.path) == device }
+  for device in suspended {
+    invariant every port: PortPath { @bus.at(port)?.handle == (old @bus).at(port)?.handle }
+
+    @set_suspended(device, false)
+  }
 
   @set_asleep(peripheral, false)
 }
@@ -204,6 +237,8 @@ fn Rig.peripheral_at(self, path: PortPath) -> Device {
 // ## What a driver does
 
 pub fn Rig.clear(edit self, path: PortPath, seen: Stamp, flags: [Flag]) {
+  claim if @ports.has(path) and seen <= @journal.last_stamp { succeeds }
+
   // A caller can't clear a change that came after its poll, at this port or any other.
   claim every port: PortPath {
     every flag: Flag {
@@ -248,11 +283,27 @@ pub fn Rig.clear(edit self, path: PortPath, seen: Stamp, flags: [Flag]) {
 // Configuring a hub powers its ports, so the devices in them appear.
 pub fn Rig.configure(edit self, handle: Handle) {
   claim if (old @bus).is_retired(handle) { fails Refusal.gone }
+  claim every device in old @bus.devices {
+    is_affordable = device.is_configured or (old @bus).can_afford(device)
+    if device.handle == handle {
+      succeeds == (is_affordable and (old @bus).can_answer(device))
+    }
+  }
+
+  claim if succeeds {
+    @bus.at((old @bus).device(handle).path)?.is_configured == true
+  }
 
   device = @reach(handle)
   @bus.configure(handle)
   hub_ports = ports_of(device.path, device.model.hub)
+  prove every port in hub_ports { @ports.has(port) and paths.is_below(port, device.path) } by {
+    prove is_port_of(port, device.path, device.model.hub)
+    prove plugged_at(device.path, @ports) == device.model
+  }
+
   for at, port in hub_ports {
+    invariant @bus.at(device.path)?.is_configured == true
     invariant every path: PortPath {
       (hub_ports[at..].has(path) and @bus.at(path)?.model == (old @bus).at(path)?.model)
         or is_settled(path, @ports, @bounces, @bus)
@@ -294,6 +345,9 @@ pub fn Rig.resume(edit self, handle: Handle) {
 
 // Finds a device, and fails unless it can answer the driver.
 pub fn Rig.reach(self, handle: Handle) -> Device {
+  claim succeeds
+    == any device in @bus.devices { device.handle == handle and @bus.can_answer(device) }
+
   device = @reach_port(handle)
   if device.is_suspended { fail Refusal.suspended }
   if device.is_asleep { fail Refusal.asleep }
@@ -313,6 +367,9 @@ fn Rig.reach_port(self, handle: Handle) -> Device {
 // ## What follows on the bus
 
 fn Rig.set_suspended(edit self, device: Device, is_suspended: Bool) {
+  claim if (old @bus).at(device.path)?.handle == device.handle { succeeds }
+  claim every port: PortPath { @bus.at(port)?.handle == (old @bus).at(port)?.handle }
+
   if @bus.set_suspended(device.handle, is_suspended) {
     @journal.record(device.path, if is_suspended { :suspended } else { :resumed }, device.handle)
   }
