@@ -3,19 +3,16 @@
 import shared_state { SharedState, Table, Visitor }
 import ./bounces { BounceCount, Bounces, GapMs }
 import ./bus { Bus, Device, Handle }
-import ./hardware { Hub, Model, PortNumber }
-import ./journal { Flag, Journal, Stamp, handle_heard }
-import ./paths { PortPath, hub_of }
+import ./hardware { Hub, Model }
+import ./journal { Flag, Journal, Stamp }
+import ./paths { PortPath }
 import ./refusal { Refusal }
+import ./wiring { Port, Ports, is_port_of, is_settled, is_told, is_wired, plugged_at, settle }
 
 const max_devices = 1024
 const edges_per_batch = 200
 
 pub shared port SharedRig = SharedState<Rig>
-
-pub data Port { plugged: Model? = none, is_switched_on: Bool = true, is_shorted: Bool = false }
-
-type Ports = Table<PortPath, Port>
 
 pub type Rig {
   ports: Ports = Table(),
@@ -35,7 +32,7 @@ pub type Rig {
   claim every method { (old @journal.history).is_prefix_of(@journal.history) }
   // **Old handles.** Whatever makes a device vanish retires its handle, and nothing brings it back.
   claim every method { @bus.follows(old @bus) }
-  // **Flags.** Nothing else lowers one. These two say below just which ones they lower.
+  // **Flags.** Only `clear` and `unplug` lower any, and their own claims say which.
   claim every method except [clear, unplug] { @journal.follows(old @journal) }
   // **Visibility.** Whenever a port's device comes, goes or is replaced, its flag is raised anew.
   claim every method {
@@ -52,38 +49,9 @@ pub type Rig {
     if fails { identical(self, old self) }
   }
 
-// A device is on the bus just when it's plugged in, its contact is closed, its port is on and not
-// shorted, and its hub is configured. A shorted port never has power.
-spec fn is_settled(path: PortPath, ports: Ports, bounces: Bounces, bus: Bus) -> Bool {
-  port = ports.get(path) else return bus.at(path) is none
-  has_power = port.is_switched_on and bus.is_fed(path)
-  is_live = has_power and not port.is_shorted and not bounces.is_open(path)
-  not (has_power and port.is_shorted)
-    and bus.at(path)?.model == if is_live { port.plugged } else { none }
-}
-
-// Apart from the root hub's, the ports are just those of the hubs that are plugged in.
-spec fn is_wired(path: PortPath, ports: Ports) -> Bool {
-  path.size == 1
-    or ports.has(path) == is_port_of(path, hub_of(path), plugged_at(hub_of(path), ports)?.hub)
-}
-
-spec fn is_port_of(port: PortPath, path: PortPath, plugged: Hub?) -> Bool {
-  plugged is some(hub)
-    and port.size > 0
-    and hub_of(port) == path
-    and port[port.size - 1] <= hub.ports
-}
-
-spec fn is_told(bus: Bus, journal: Journal) -> Bool {
-  every port: PortPath { handle_heard(journal.history, port) == bus.at(port)?.handle }
-}
-
-spec fn plugged_at(path: PortPath, ports: Ports) -> Model? { ports.get(path)?.plugged }
-
 pub fn Rig.new(root: Hub) -> Rig {
   var ports: Ports = Table()
-  add_ports([], root, edit ports)
+  wiring.add_ports([], root, edit ports)
 
   Rig { ports, bus: Bus(root.budget) }
 }
@@ -101,10 +69,6 @@ pub fn Rig.port_paths(self) -> List<PortPath> { @ports.keys().sorted() }
 pub fn Rig.port(self, path: PortPath) -> Port { @ports.get(path) else fail Refusal.no_such_port }
 
 fn Rig.device_count(self) -> Int { @ports.count((_, port) => port.plugged is not none) }
-
-fn port_to_edit(edit ports: Ports, path: PortPath) -> edit Port fails Refusal {
-  ports.get_to_edit(path) else fail Refusal.no_such_port
-}
 
 // ## What happens at the bench
 
@@ -124,7 +88,7 @@ pub fn Rig.plug(edit self, path: PortPath, model: Model) {
   if @device_count() >= max_devices { fail Refusal.rig_full }
 
   @ports.at_to_edit(path).plugged = model
-  add_ports(path, model.hub, edit @ports)
+  wiring.add_ports(path, model.hub, edit @ports)
   @journal.record(path, :plugged)
   settle(path, edit @ports, @bounces, edit @bus, edit @journal)
 }
@@ -154,8 +118,8 @@ pub fn Rig.unplug(edit self, path: PortPath) {
 
   if @port(path).plugged is none { fail Refusal.empty }
 
-  disconnect(path, edit @bus, edit @journal)
-  remove_ports_below(path, edit @ports, edit @journal)
+  wiring.disconnect(path, edit @bus, edit @journal)
+  wiring.remove_ports_below(path, edit @ports, edit @journal)
   @ports.at_to_edit(path).plugged = none
   @bounces.stop_within(path)
   @journal.record(path, :unplugged)
@@ -173,7 +137,7 @@ spec fn Rig.is_same_at(self, earlier: Rig, path: PortPath) -> Bool {
 pub fn Rig.switch(edit self, path: PortPath, is_on: Bool) {
   claim succeeds == (old @ports).has(path)
 
-  port_to_edit(edit @ports, path).is_switched_on = is_on
+  wiring.port_to_edit(edit @ports, path).is_switched_on = is_on
   settle(path, edit @ports, @bounces, edit @bus, edit @journal)
 }
 
@@ -181,7 +145,7 @@ pub fn Rig.switch(edit self, path: PortPath, is_on: Bool) {
 pub fn Rig.set_short(edit self, path: PortPath, is_shorted: Bool) {
   claim succeeds == (old @ports).has(path)
 
-  port_to_edit(edit @ports, path).is_shorted = is_shorted
+  wiring.port_to_edit(edit @ports, path).is_shorted = is_shorted
   settle(path, edit @ports, @bounces, edit @bus, edit @journal)
 }
 
@@ -296,7 +260,7 @@ pub fn Rig.configure(edit self, handle: Handle) {
 
   device = @reach(handle)
   @bus.configure(handle)
-  hub_ports = ports_of(device.path, device.model.hub)
+  hub_ports = wiring.ports_of(device.path, device.model.hub)
   prove every port in hub_ports { @ports.has(port) and paths.is_below(port, device.path) } by {
     prove is_port_of(port, device.path, device.model.hub)
     prove plugged_at(device.path, @ports) == device.model
@@ -322,13 +286,26 @@ pub fn Rig.unconfigure(edit self, handle: Handle) {
   claim if (old @bus).is_retired(handle) { fails Refusal.gone }
 
   device = @reach(handle)
-  for at, port in ports_of(device.path, device.model.hub) {
+  for at, port in wiring.ports_of(device.path, device.model.hub) {
     invariant every path: PortPath {
       is_done = paths.is_below(path, device.path) and path[device.path.size] <= at
       @bus.at(path) == if is_done { none } else { (old @bus).at(path) }
     }
 
-    disconnect(port, edit @bus, edit @journal)
+    wiring.disconnect(port, edit @bus, edit @journal)
+  }
+
+  // The hub's ports were all that it fed, so the whole branch below it is now off the bus.
+  prove every path: PortPath {
+    if paths.is_below(path, device.path) { @bus.at(path) is none }
+  } by {
+    spec top = path[..device.path.size + 1]
+    if (old @bus).at(path) is not none {
+      if top != path { bus.hubs_above_work(old @bus, path, top) }
+      prove is_settled(top, @ports, @bounces, old @bus) and is_wired(top, @ports)
+      prove plugged_at(device.path, @ports) == device.model
+      prove is_port_of(top, device.path, device.model.hub)
+    }
   }
 
   @bus.unconfigure(handle)
@@ -364,7 +341,7 @@ fn Rig.reach_port(self, handle: Handle) -> Device {
   device
 }
 
-// ## What follows on the bus
+// ## Suspending and sleep
 
 fn Rig.set_suspended(edit self, device: Device, is_suspended: Bool) {
   claim if (old @bus).at(device.path)?.handle == device.handle { succeeds }
@@ -378,124 +355,5 @@ fn Rig.set_suspended(edit self, device: Device, is_suspended: Bool) {
 fn Rig.set_asleep(edit self, device: Device, is_asleep: Bool) {
   if @bus.set_asleep(device.handle, is_asleep) {
     @journal.record(device.path, if is_asleep { :slept } else { :woke }, device.handle)
-  }
-}
-
-// Returns the ports that a device at `path` has, which are none unless it's a hub.
-fn ports_of(path: PortPath, hub: Hub?) -> List<PortPath> {
-  claim every port: PortPath { result.has(port) == is_port_of(port, path, hub) }
-
-  List.filled_by(hub?.ports else 0, at => path + [PortNumber(at + 1)])
-}
-
-fn add_ports(path: PortPath, hub: Hub?, edit ports: Ports) {
-  claim every port: PortPath {
-    ports.get(port) == if is_port_of(port, path, hub) { Port {} } else { (old ports).get(port) }
-  }
-
-  added = ports_of(path, hub)
-  for at, port in added {
-    invariant every other: PortPath {
-      ports.get(other) == if added[..at].has(other) { Port {} } else { (old ports).get(other) }
-    }
-
-    ports.put(port, Port {})
-  }
-}
-
-fn remove_ports_below(path: PortPath, edit ports: Ports, edit journal: Journal) {
-  claim every port: PortPath {
-    ports.get(port) == if paths.is_below(port, path) { none } else { (old ports).get(port) }
-  }
-
-  claim journal.history == old journal.history
-  claim every port: PortPath {
-    paths.is_below(port, path) or journal.is_same_at(old journal, port)
-  }
-
-  removed = ports.keys_where((port, _) => paths.is_below(port, path))
-  prove every port: PortPath {
-    removed.has(port) == (ports.has(port) and paths.is_below(port, path))
-  }
-
-  for at, port in removed {
-    invariant every other: PortPath {
-      ports.get(other) == if removed[..at].has(other) { none } else { (old ports).get(other) }
-    }
-
-    ports.remove(port)
-    journal.forget_port(port)
-  }
-}
-
-fn has_power(path: PortPath, ports: Ports, bus: Bus) -> Bool {
-  ports.at(path).is_switched_on and bus.supplies(path)
-}
-
-// Works out what follows from the state of a port. A short trips its switch as soon as there's
-// power, and its device appears on the bus or vanishes from it.
-//
-// This takes the rig's fields and not the Rig, whose claims don't hold until the port has settled.
-fn settle(
-  path: PortPath,
-  edit ports: Ports,
-  bounces: Bounces,
-  edit bus: Bus,
-  edit journal: Journal,
-) {
-  proved require ports.has(path) and path.size > 0 and is_told(bus, journal)
-  proved require if bus.at(path) is some(device) { plugged_at(path, ports) == device.model }
-  claim every port: PortPath {
-    if port == path or is_settled(port, old ports, bounces, old bus) {
-      is_settled(port, ports, bounces, bus)
-    }
-  }
-
-  claim every port: PortPath {
-    ports.has(port) == (old ports).has(port)
-      and plugged_at(port, ports) == plugged_at(port, old ports)
-  }
-
-  claim every port: PortPath {
-    path.is_prefix_of(port) or bus.at(port) == (old bus).at(port)
-  }
-
-  claim bus.follows(old bus) and journal.follows(old journal) and is_told(bus, journal)
-
-  if has_power(path, ports, bus) and ports.at(path).is_shorted {
-    ports.at_to_edit(path).is_switched_on = false
-    journal.record(path, :tripped)
-  }
-
-  if has_power(path, ports, bus)
-      and not bounces.is_open(path)
-      and ports.at(path).plugged is some(model) {
-    if bus.device_at(path) is none { journal.record(path, :appeared, bus.connect(path, model)) }
-  } else {
-    disconnect(path, edit bus, edit journal)
-  }
-}
-
-fn disconnect(path: PortPath, edit bus: Bus, edit journal: Journal) {
-  proved require is_told(bus, journal)
-  claim every port: PortPath {
-    bus.at(port) == if path.is_prefix_of(port) { none } else { (old bus).at(port) }
-  }
-
-  claim bus.devices == (old bus.devices).filter(device => not path.is_prefix_of(device.path))
-  claim bus.follows(old bus) and journal.follows(old journal) and is_told(bus, journal)
-
-  claim every port: PortPath {
-    path.is_prefix_of(port) or journal.is_same_at(old journal, port)
-  }
-
-  vanished = bus.disconnect(path)
-  for at, device in vanished {
-    invariant every port: PortPath {
-      is_done = any done in 0..at { vanished[done].path == port }
-      handle_heard(journal.history, port) == if is_done { none } else { (old bus).at(port)?.handle }
-    }
-
-    journal.record(device.path, :vanished, device.handle)
   }
 }

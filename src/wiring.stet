@@ -1,0 +1,172 @@
+// The rig's ports, and what their state means for the bus.
+//
+// Each function here does part of a change. So it takes the rig's fields and not the Rig, whose
+// claims don't hold until the change is complete.
+import shared_state { Table }
+import ./bounces { Bounces }
+import ./bus { Bus }
+import ./hardware { Hub, Model, PortNumber }
+import ./journal { Journal, handle_heard }
+import ./paths { PortPath, hub_of }
+import ./refusal { Refusal }
+
+pub data Port { plugged: Model? = none, is_switched_on: Bool = true, is_shorted: Bool = false }
+
+pub type Ports = Table<PortPath, Port>
+
+// ## The rules that a Rig keeps
+
+// A device is on the bus just when it's plugged in, its contact is closed, its port is on and not
+// shorted, and its hub is configured. A shorted port never has power.
+pub spec fn is_settled(path: PortPath, ports: Ports, bounces: Bounces, bus: Bus) -> Bool {
+  port = ports.get(path) else return bus.at(path) is none
+  has_power = port.is_switched_on and bus.is_fed(path)
+  is_live = has_power and not port.is_shorted and not bounces.is_open(path)
+  not (has_power and port.is_shorted)
+    and bus.at(path)?.model == if is_live { port.plugged } else { none }
+}
+
+// Apart from the root hub's, the ports are just those of the hubs that are plugged in.
+pub spec fn is_wired(path: PortPath, ports: Ports) -> Bool {
+  path.size == 1
+    or ports.has(path) == is_port_of(path, hub_of(path), plugged_at(hub_of(path), ports)?.hub)
+}
+
+pub spec fn is_port_of(port: PortPath, path: PortPath, plugged: Hub?) -> Bool {
+  plugged is some(hub)
+    and port.size > 0
+    and hub_of(port) == path
+    and port[port.size - 1] <= hub.ports
+}
+
+// The events have told of just the devices that are on the bus.
+pub spec fn is_told(bus: Bus, journal: Journal) -> Bool {
+  every port: PortPath { handle_heard(journal.history, port) == bus.at(port)?.handle }
+}
+
+pub spec fn plugged_at(path: PortPath, ports: Ports) -> Model? { ports.get(path)?.plugged }
+
+// ## The ports
+
+pub fn port_to_edit(edit ports: Ports, path: PortPath) -> edit Port fails Refusal {
+  ports.get_to_edit(path) else fail Refusal.no_such_port
+}
+
+// Returns the ports that a device at `path` has, which are none unless it's a hub.
+pub fn ports_of(path: PortPath, hub: Hub?) -> List<PortPath> {
+  claim every port: PortPath { result.has(port) == is_port_of(port, path, hub) }
+
+  List.filled_by(hub?.ports else 0, at => path + [PortNumber(at + 1)])
+}
+
+pub fn add_ports(path: PortPath, hub: Hub?, edit ports: Ports) {
+  claim every port: PortPath {
+    ports.get(port) == if is_port_of(port, path, hub) { Port {} } else { (old ports).get(port) }
+  }
+
+  added = ports_of(path, hub)
+  for at, port in added {
+    invariant every other: PortPath {
+      ports.get(other) == if added[..at].has(other) { Port {} } else { (old ports).get(other) }
+    }
+
+    ports.put(port, Port {})
+  }
+}
+
+pub fn remove_ports_below(path: PortPath, edit ports: Ports, edit journal: Journal) {
+  claim every port: PortPath {
+    ports.get(port) == if paths.is_below(port, path) { none } else { (old ports).get(port) }
+  }
+
+  claim journal.history == old journal.history
+  claim every port: PortPath {
+    paths.is_below(port, path) or journal.is_same_at(old journal, port)
+  }
+
+  removed = ports.keys_where((port, _) => paths.is_below(port, path))
+  prove every port: PortPath {
+    removed.has(port) == (ports.has(port) and paths.is_below(port, path))
+  }
+
+  for at, port in removed {
+    invariant every other: PortPath {
+      ports.get(other) == if removed[..at].has(other) { none } else { (old ports).get(other) }
+    }
+
+    ports.remove(port)
+    journal.forget_port(port)
+  }
+}
+
+// ## What follows on the bus
+
+fn has_power(path: PortPath, ports: Ports, bus: Bus) -> Bool {
+  ports.at(path).is_switched_on and bus.supplies(path)
+}
+
+// Works out what follows from the state of a port. A short trips its switch as soon as there's
+// power, and its device appears on the bus or vanishes from it.
+pub fn settle(
+  path: PortPath,
+  edit ports: Ports,
+  bounces: Bounces,
+  edit bus: Bus,
+  edit journal: Journal,
+) {
+  proved require ports.has(path) and path.size > 0 and is_told(bus, journal)
+  proved require if bus.at(path) is some(device) { plugged_at(path, ports) == device.model }
+  claim every port: PortPath {
+    if port == path or is_settled(port, old ports, bounces, old bus) {
+      is_settled(port, ports, bounces, bus)
+    }
+  }
+
+  claim every port: PortPath {
+    ports.has(port) == (old ports).has(port)
+      and plugged_at(port, ports) == plugged_at(port, old ports)
+  }
+
+  claim every port: PortPath {
+    path.is_prefix_of(port) or bus.at(port) == (old bus).at(port)
+  }
+
+  claim bus.follows(old bus) and journal.follows(old journal) and is_told(bus, journal)
+
+  if has_power(path, ports, bus) and ports.at(path).is_shorted {
+    ports.at_to_edit(path).is_switched_on = false
+    journal.record(path, :tripped)
+  }
+
+  if has_power(path, ports, bus)
+      and not bounces.is_open(path)
+      and ports.at(path).plugged is some(model) {
+    if bus.device_at(path) is none { journal.record(path, :appeared, bus.connect(path, model)) }
+  } else {
+    disconnect(path, edit bus, edit journal)
+  }
+}
+
+pub fn disconnect(path: PortPath, edit bus: Bus, edit journal: Journal) {
+  proved require is_told(bus, journal)
+  claim every port: PortPath {
+    bus.at(port) == if path.is_prefix_of(port) { none } else { (old bus).at(port) }
+  }
+
+  claim bus.devices == (old bus.devices).filter(device => not path.is_prefix_of(device.path))
+  claim bus.follows(old bus) and journal.follows(old journal) and is_told(bus, journal)
+
+  claim every port: PortPath {
+    path.is_prefix_of(port) or journal.is_same_at(old journal, port)
+  }
+
+  vanished = bus.disconnect(path)
+  for at, device in vanished {
+    invariant every port: PortPath {
+      is_done = any done in 0..at { vanished[done].path == port }
+      handle_heard(journal.history, port) == if is_done { none } else { (old bus).at(port)?.handle }
+    }
+
+    journal.record(device.path, :vanished, device.handle)
+  }
+}
