@@ -16,6 +16,11 @@ pub fn apply(edit rig: Rig, change: Change, run: Run, now: MonotonicTime) -> Tex
     fails Refusal.gone
   }
 
+  // From the caller's side: no change is made with a handle that an event has said has vanished.
+  claim every event in old rig.journal.history {
+    if event.happening is :vanished and change.handle() == event.handle { fails }
+  }
+
   // **Events.** The reply has each event that the change added to the history, in order.
   claim (old rig.journal.history).is_prefix_of(rig.journal.history)
   claim if succeeds {
@@ -75,6 +80,9 @@ spec fn may_lower(change: Change, port: PortPath, flag: Flag, raised_at: Stamp) 
 
 pub fn answer(rig: Rig, query: Query, run: Run) -> Text {
   claim if query is :ping(handle) and rig.bus.is_retired(handle) { fails Refusal.gone }
+  claim every event in rig.journal.history {
+    if event.happening is :vanished and query is :ping(handle) and handle == event.handle { fails }
+  }
 
   // A ping is answered just when the device is there, awake and not in a suspended branch.
   claim if query is :ping(handle) {

@@ -39,9 +39,13 @@ pub spec fn is_port_of(port: PortPath, path: PortPath, plugged: Hub?) -> Bool {
     and port[port.size - 1] <= hub.ports
 }
 
-// The events have told of just the devices that are on the bus.
+// The events have told of just the devices that are on the bus, and each handle that they've said
+// has vanished is retired.
 pub spec fn is_told(bus: Bus, journal: Journal) -> Bool {
   every port: PortPath { handle_heard(journal.history, port) == bus.at(port)?.handle }
+    and every event in journal.history {
+      if event.happening is :vanished { event.handle is some(handle) and bus.is_retired(handle) }
+    }
 }
 
 pub spec fn plugged_at(path: PortPath, ports: Ports) -> Model? { ports.get(path)?.plugged }
