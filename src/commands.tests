@@ -67,6 +67,17 @@ test "unconfiguring a hub drops its devices, which come back with new handles" {
   expect caller.events_of("configure h6") == ["appeared 1.1.2 h8"]
 }
 
+test "the rig holds 1,024 devices, even if they're off the bus" {
+  var caller = Caller(), free: List<Text> = ["1"]
+  for at in 0..1024 {
+    caller.set_up(["plug {free[at]} {hub}"])
+    for number in 1..=2 { free.push("{free[at]}.{number}") }
+  }
+
+  expect caller.send("plug 2 peripheral") == ["err rig-full"]
+  caller.set_up(["unplug {free[1023]}", "plug 2 peripheral"])
+}
+
 test "a port can be 16 deep, but a hub can't" {
   var caller = Caller()
   for depth in 0..15 { caller.set_up(["plug {"1.".repeat(depth)}1 {hub}"]) }

@@ -109,9 +109,29 @@ test "a contact bounces by the clock, with no caller connected" with scenarios {
   })
 }
 
+test "a bounce is timed from when it's asked for" with scenarios {
+  with_server(() => {
+    _ = plug("1 peripheral")
+    wait(10s)
+    expect send("bench", "bounce 1 1 2000").last() == "ok"
+    wait(1.7s)  // Each reply also takes 100 ms.
+    expect field("1", "handle") is none
+    wait(200ms)
+    expect field("1", "handle") is not none
+  })
+}
+
 test "bad arguments and blank lines leave the connection open" with scenarios {
   with_server(() => {
     expect send("a", "plug 1\n\r\npoll 4\r") == ["err bad-arguments", "err no-such-port"]
+    expect send("a", " \t\npoll 4") == ["err no-such-port"]
+  })
+}
+
+test "a line can be 512 bytes, and no more" with scenarios {
+  with_server(() => {
+    expect send("a", "poll 4".pad_end(512)) == ["err no-such-port"]
+    expect send("a", "poll 4".pad_end(513)) == ["err line-too-long"]
   })
 }
 

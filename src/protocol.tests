@@ -9,6 +9,29 @@ test "a model's settings come in any order, and its needs default to nothing" {
   expect parse("  plug   3 peripheral ", run) == :change(:plug([3], dongle))
 }
 
+test "the largest numbers that README.md allows are accepted" {
+  most = Amounts { power: 1_000_000_000, bandwidth: 1_000_000_000 }
+  needs = "power=1000000000 bandwidth=1000000000"
+  expect parse("plug 16 hub ports=16 {needs} max-power=1000000000 max-bandwidth=1000000000", run)
+    == :change(:plug([16], Model { needs: most, hub: Hub { ports: 16, budget: most } }))
+  expect parse("bounce 1 50 60000", run) == :change(:bounce([1], 50, 60_000))
+}
+
+test "a word too many is refused" {
+  line = each(
+    "plug 1 peripheral",
+    "{each("unplug", "short", "repair", "sleep", "wake", "poll")} 1",
+    "switch 1 {each("on", "off")}",
+    "bounce 1 3 10",
+    "{each("configure", "unconfigure", "suspend", "resume", "ping")} h1-5e1f09c2",
+    "clear 1 s1-5e1f09c2 sleep",
+    "events s1-5e1f09c2",
+    each("changes", "budgets"),
+  )
+  expect parse(line, run) succeeds
+  expect parse("{line} 1", run) fails :bad_arguments
+}
+
 test "a command with the wrong arguments is refused" {
   line = each(
     "plug 1",

@@ -2,6 +2,7 @@
 import exec
 import net
 import settings
+import tasks
 import unix
 
 fn main() {
@@ -11,6 +12,11 @@ fn main() {
   :started(server) = exec.start(command, exec.Start { output: :pipe, error: :inherit })
     else panic("the server didn't start")
   if Exec.stream(server, :output)?.next() is none { panic("the server didn't start") }
+
+  :started(second) = exec.start(command, exec.Start {}) else panic("a second server didn't start")
+  if tasks.limit_waits(30s, () => exec.wait_for_end(second)) is not :exited(1) {
+    panic("a taken port should give the exit code 1")
+  }
 
   var clients = List<net.Conn>(), winners = 0
   for _ in 0..100 { clients.push(net.connect("127.0.0.1", port)) }
