@@ -30,8 +30,8 @@ pub type Journal {
   pub readonly last_stamp: Stamp = 0,
   // every event of this run, which only claims can read
   pub readonly history: ProofOnly<List<Event>> = proof_only([]),
-  // the latest of those. This isn't a Queue, since a proof can't follow a Queue's size.
-  recent: Table<Stamp, Event> = Table(),
+  // the latest of those, each at its `slot`. This isn't a Queue, whose size a proof can't follow.
+  recent: Table<Size, Event> = Table(),
   // those that are up, and when each was last raised
   flags: Table<(PortPath, Flag), Stamp> = Table(),
   // each port's latest event, even if it was cleared
@@ -41,7 +41,7 @@ pub type Journal {
   claim every at, event in @history { event.stamp == at + 1 }
   claim every stamp: Stamp {
     is_kept = stamp > 0 and @last_stamp - max_events < stamp <= @last_stamp
-    @recent.get(stamp) == if is_kept { @history[stamp - 1] } else { none }
+    if is_kept { @recent.get(slot(stamp)) == @history[stamp - 1] }
   }
   // A poll's stamp covers each flag that it shows, and is below the stamp of any later event.
   claim every port: PortPath {
@@ -129,9 +129,11 @@ pub fn Journal.record(edit self, path: PortPath, happening: Happening, handle: H
 
   event = Event { stamp: @last_stamp, path, happening, handle }
   @history = proof_only(@history + [event])
-  @recent.put(@last_stamp, event)
-  if @last_stamp > max_events { @recent.remove(@last_stamp - max_events) }
+  @recent.put(slot(@last_stamp), event)
 }
+
+// Once the journal is full, each new event replaces the oldest.
+fn slot(stamp: Stamp) -> Size { stamp % max_events }
 
 // ## Flags
 
@@ -220,5 +222,5 @@ pub fn Journal.events_after(self, stamp: Stamp) -> List<Event> {
   if stamp > @last_stamp { fail Refusal.bad_stamp }
   if stamp < @horizon() { fail Refusal.events_lost }
 
-  List.filled_by(@last_stamp - stamp, at => copy @recent.at(stamp + at + 1))
+  List.filled_by(@last_stamp - stamp, at => copy @recent.at(slot(stamp + at + 1)))
 }

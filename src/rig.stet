@@ -192,6 +192,9 @@ pub fn Rig.wake(edit self, path: PortPath) {
 }
 
 fn Rig.peripheral_at(self, path: PortPath) -> Device {
+  claim succeeds == (@bus.at(path) is some(device) and device.model.hub is none)
+  claim if succeeds { @bus.at(path) == result and result.path == path }
+
   _ = @port(path)
   device = @bus.device_at(path) else fail Refusal.no_peripheral
   if device.model.hub is not none { fail Refusal.no_peripheral }
@@ -353,6 +356,8 @@ fn Rig.set_suspended(edit self, device: Device, is_suspended: Bool) {
 }
 
 fn Rig.set_asleep(edit self, device: Device, is_asleep: Bool) {
+  claim if (old @bus).at(device.path)?.handle == device.handle { succeeds }
+
   if @bus.set_asleep(device.handle, is_asleep) {
     @journal.record(device.path, if is_asleep { :slept } else { :woke }, device.handle)
   }
