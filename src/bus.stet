@@ -114,8 +114,6 @@ pub proof fn hubs_above_work(bus: Bus, port: PortPath, hub: PortPath) {
   claim bus.at(hub) is some(device) and device.is_configured
   decreases port.size
 
-  prove bus.is_fed(port)
-
   if hub_of(port) != hub { hubs_above_work(bus, hub_of(port), hub) }
 }
 
@@ -157,7 +155,6 @@ pub fn Bus.connect(edit self, path: PortPath, model: Model) -> Handle {
   claim @has_put(old self, Device { handle: result, path, model })
 
   prove every device in @devices { not is_within(device.path, path) } by {
-    prove @at(device.path) is not none
     if is_below(device.path, path) { hubs_above_work(self, device.path, path) }
   }
 

@@ -182,11 +182,7 @@ pub fn Rig.wake(edit self, path: PortPath) {
   peripheral = @peripheral_at(path)
   suspended = @bus.suspended_on_way_to(path)
   prove every device in suspended { @bus.at(device.path) == device }
-  for device in suspended {
-    invariant every port: PortPath { @bus.at(port)?.handle == (old @bus).at(port)?.handle }
-
-    @set_suspended(device, false)
-  }
+  for device in suspended { @set_suspended(device, false) }
 
   @set_asleep(peripheral, false)
 }
@@ -230,7 +226,6 @@ pub fn Rig.clear(edit self, path: PortPath, seen: Stamp, flags: [Flag]) {
 
   _ = @port(path)
   for at, flag in flags {
-    invariant at == 0 or seen <= @journal.last_stamp
     invariant every port: PortPath {
       @journal.port_stamp(port) == (old @journal).port_stamp(port) and every other: Flag {
         is_done = port == path and flags[..at].has(other)
