@@ -284,29 +284,20 @@ pub fn Rig.unconfigure(edit self, handle: Handle) {
   claim if (old @bus).is_retired(handle) { fails Refusal.gone }
 
   device = @reach(handle)
-  for at, port in wiring.ports_of(device.path, device.model.hub) {
-    invariant every path: PortPath {
-      is_done = paths.is_below(path, device.path) and path[device.path.size] <= at
-      @bus.at(path) == if is_done { none } else { (old @bus).at(path) }
+  prove every port: PortPath {
+    if @bus.at(port) is not none and paths.hub_of(port) == device.path {
+      is_port_of(port, device.path, device.model.hub)
     }
-
-    wiring.disconnect(port, edit @bus, edit @journal)
-  }
-
-  // The hub's ports were all that it fed, so the whole branch below it is now off the bus.
-  prove every path: PortPath {
-    if paths.is_below(path, device.path) { @bus.at(path) is none }
   } by {
-    spec top = path[..device.path.size + 1]
-    if (old @bus).at(path) is not none {
-      if top != path { bus.hubs_above_work(old @bus, path, top) }
-      prove is_settled(top, @ports, @bounces, old @bus) and is_wired(top, @ports)
-      prove plugged_at(device.path, @ports) == device.model
-      prove is_port_of(top, device.path, device.model.hub)
-    }
+    prove is_settled(port, @ports, @bounces, @bus) and is_wired(port, @ports)
+    prove plugged_at(device.path, @ports) == device.model
   }
 
+  wiring.disconnect_below(device, edit @bus, edit @journal)
   @bus.unconfigure(handle)
+  prove every path: PortPath { is_settled(path, @ports, @bounces, @bus) } by {
+    wiring.stays_settled(path, @ports, @bounces, old @bus, @bus, device)
+  }
 }
 
 pub fn Rig.suspend(edit self, handle: Handle) { @set_suspended(@reach_port(handle), true) }

@@ -4,7 +4,7 @@
 // claims don't hold until the change is complete.
 import shared_state { Table }
 import ./bounces { Bounces }
-import ./bus { Bus }
+import ./bus { Bus, Device, hubs_above_work }
 import ./hardware { Hub, Model, PortNumber }
 import ./journal { Journal, handle_heard }
 import ./paths { PortPath, hub_of }
@@ -173,4 +173,63 @@ pub fn disconnect(path: PortPath, edit bus: Bus, edit journal: Journal) {
 
     journal.record(device.path, :vanished, device.handle)
   }
+}
+
+// Disconnects a hub's ports in turn.
+pub fn disconnect_below(hub: Device, edit bus: Bus, edit journal: Journal) {
+  proved require is_told(bus, journal) and every port: PortPath {
+    if bus.at(port) is not none and hub_of(port) == hub.path {
+      is_port_of(port, hub.path, hub.model.hub)
+    }
+  }
+
+  claim every port: PortPath {
+    bus.at(port) == if paths.is_below(port, hub.path) { none } else { (old bus).at(port) }
+  }
+
+  claim bus.follows(old bus) and journal.follows(old journal) and is_told(bus, journal)
+
+  // Each device below the hub is reached through one of its ports.
+  prove every port: PortPath {
+    if paths.is_below(port, hub.path) and bus.at(port) is not none {
+      port[hub.path.size] <= (hub.model.hub?.ports else 0)
+    }
+  } by {
+    spec top = port[..hub.path.size + 1]
+    if top != port { hubs_above_work(bus, port, top) }
+    prove is_port_of(top, hub.path, hub.model.hub)
+  }
+
+  for at, port in ports_of(hub.path, hub.model.hub) {
+    invariant every path: PortPath {
+      is_done = paths.is_below(path, hub.path) and path[hub.path.size] <= at
+      bus.at(path) == if is_done { none } else { (old bus).at(path) }
+    }
+
+    disconnect(port, edit bus, edit journal)
+  }
+}
+
+// Unconfiguring a hub and emptying its branch leaves each port settled. Those below the hub aren't
+// fed any more, and the rest are fed as they were.
+pub proof fn stays_settled(
+  path: PortPath,
+  ports: Ports,
+  bounces: Bounces,
+  was: Bus,
+  now: Bus,
+  hub: Device,
+) {
+  require is_settled(path, ports, bounces, was) and was.at(hub.path) == hub
+  require now.at(hub.path) == Device { ..hub, is_configured: false }
+  require every port: PortPath {
+    port == hub.path
+      or now.at(port) == if paths.is_below(port, hub.path) { none } else { was.at(port) }
+  }
+
+  claim is_settled(path, ports, bounces, now)
+
+  prove hub.path.size > 0
+  prove paths.is_below(path, hub.path) == hub.path.is_prefix_of(hub_of(path))
+  prove now.is_fed(path) == (was.is_fed(path) and not paths.is_below(path, hub.path))
 }
