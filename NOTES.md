@@ -14,6 +14,7 @@ SPEC.md is a short brief, so the protocol and these answers are ours.
 4. Once a device has vanished, its handle never works again.
 5. A change flag stays up until it's cleared, and clearing what I've seen never hides a change that I haven't.
 6. A refused command changes nothing.
+7. A device is on the bus just when it's plugged in, its contact is closed, its port is on and not shorted, and its hub is configured.
 
 ## Other rules
 - Power and bandwidth are both checked at the nearest hub first, and power before bandwidth.

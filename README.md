@@ -95,14 +95,28 @@ An event is `event STAMP WHAT PORT [HANDLE]`, and raises a flag on its port:
 A hub has 1 to 16 ports, an amount is at most 1,000,000,000, and a line is at most 512 bytes. A bounce's COUNT is 1 to 50, and its MS is 1 to 60,000. A connection that's silent for a minute is closed, which doesn't affect the rig.
 
 ## What's proved
-- The configured devices below a hub, or the root, never need more power or bandwidth than it has. The bus only refuses to configure a device if a hub above it can't afford it.
-- Unplugging takes the whole branch off the bus, and nothing else. The bus lists what vanished children first. That the events keep this order is only tested.
-- Within a run, no two devices get the same handle, and the bus never finds a device by a handle that has vanished. Across a restart that rests on the random tag, and is only tested.
-- A plug or an unplug raises its port's `connection` flag with a new stamp, and clearing with an older stamp leaves a flag up. That the other commands raise the right flags and lower none, and that a poll shows them, is only tested.
+These hold within a run, after any commands and bounces in any order.
 
-Two things that these rely on are checked on every call: a device only appears in a free port of a configured hub, and a hub is only unconfigured once its devices have vanished.
+- **Budgets.** The configured devices below a hub, or the root, never need more power or bandwidth than it has. A device that can answer is only refused `configure` if a hub above it can't afford it.
+- **Ports and the bus.** A device is on the bus just when it's plugged in, its contact is closed, its port is on and not shorted, and its hub is configured. A shorted port never has power. That `switch`, `short`, `repair` and `bounce` set the port as asked, and when a bouncing contact is open, are only tested.
+- **Unplugging.** It takes the whole branch away. Every port outside the branch keeps its device, switch, short, flags and stamp.
+- **Children first.** A caller who follows the events knows just which handle is at each port, and never hears that a hub has vanished before everything below it has, whatever the cause. The reply to a change lists all its events in order, and `events` leaves none out.
+- **Old handles.** No two devices get the same handle. Once a device has vanished, `ping`, `configure`, `unconfigure`, `suspend` and `resume` all refuse its handle as `gone`. `ping` is answered just when the device is there, awake and not in a suspended branch.
+- **Changes are visible.** Whenever a device is plugged in, is unplugged, appears or vanishes, its port's `connection` flag is raised with a new stamp, unless the port itself goes with an unplugged hub. A port's stamp never goes back while the port exists. That trips, suspending and sleep raise their flags is only tested.
+- **Flags stay up.** Only two things lower a flag: unplugging a hub above its port, and a `clear` of that flag whose stamp is no older than it. A `clear` lowers all the flags that it names and that are that old.
+- **Refusals.** A refused change leaves the rig as it was. The proof leaves out one refusal, of a change with more events than the rig keeps. The server would discard that change, and a test shows that even unplugging a full rig stays under the limit.
 
-The rest is only tested, including parsing, replies, switches, shorts, bounces, suspending and sleep. The tests compare the rig with a plain model on random commands, race several callers against each other, and fill the built server to its limits.
+### Where the proofs stop
+They start from a parsed command, and end at the rig's state and the events in a reply. These are only tested:
+- reading a line, the server's options, and that each command calls the rig's method of that name
+- the words of a reply, including all that `poll`, `changes` and `budgets` show, and which hub an `over-budget` names
+- what `suspend`, `resume`, `sleep` and `wake` do to a device
+- connections, and that several callers' commands take effect one at a time
+- refusing the handles and stamps of an earlier run, which rests on the random tag
+
+No rule rests on a check at run time. It isn't proved that a command never panics, but one that did would change nothing, and end only its own connection.
+
+The tests compare the rig with a plain model on random commands, race several callers against each other, and fill the built server to its limits of devices and callers.
 
 ## The source
-In src/, talk.stet handles a connection, protocol.stet parses a line, and commands.stet words the reply. rig.stet has the ports and what each command does to them. It relies on bus.stet for handles and budgets, journal.stet for flags and events, and bounces.stet for timing.
+In src/, talk.stet handles a connection, protocol.stet parses a line, and commands.stet words the reply. rig.stet has what each command does, and the claims that every command has to keep. It relies on wiring.stet for ports and what follows from their state, bus.stet for handles and budgets, journal.stet for flags and events, and bounces.stet for timing.
