@@ -89,6 +89,14 @@ pub fn Rig.plug(edit self, path: PortPath, model: Model) {
 
   @ports.at_to_edit(path).plugged = model
   wiring.add_ports(path, model.hub, edit @ports)
+
+  // The port was empty, so a hub's ports are all new.
+  prove every port: PortPath {
+    port == path or plugged_at(port, @ports) == plugged_at(port, old @ports)
+  } by {
+    prove is_wired(port, old @ports)
+  }
+
   @journal.record(path, :plugged)
   settle(path, edit @ports, @bounces, edit @bus, edit @journal)
 }
@@ -262,6 +270,13 @@ pub fn Rig.configure(edit self, handle: Handle) {
   prove every port in hub_ports { @ports.has(port) and paths.is_below(port, device.path) } by {
     prove is_port_of(port, device.path, device.model.hub)
     prove plugged_at(device.path, @ports) == device.model
+  }
+
+  // Only the hub's own ports have been unsettled.
+  prove every path: PortPath {
+    hub_ports.has(path) or is_settled(path, @ports, @bounces, @bus)
+  } by {
+    wiring.unsettles_own_ports(path, @ports, @bounces, old @bus, @bus, device)
   }
 
   for at, port in hub_ports {

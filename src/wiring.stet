@@ -19,6 +19,7 @@ pub type Ports = Table<PortPath, Port>
 // A device is on the bus just when it's plugged in, its contact is closed, its port is on and not
 // shorted, and its hub is configured. A shorted port never has power.
 pub spec fn is_settled(path: PortPath, ports: Ports, bounces: Bounces, bus: Bus) -> Bool {
+  opaque
   port = ports.get(path) else return bus.at(path) is none
   has_power = port.is_switched_on and bus.is_fed(path)
   is_live = has_power and not port.is_shorted and not bounces.is_open(path)
@@ -28,6 +29,7 @@ pub spec fn is_settled(path: PortPath, ports: Ports, bounces: Bounces, bus: Bus)
 
 // Apart from the root hub's, the ports are just those of the hubs that are plugged in.
 pub spec fn is_wired(path: PortPath, ports: Ports) -> Bool {
+  opaque
   path.size == 1
     or ports.has(path) == is_port_of(path, hub_of(path), plugged_at(hub_of(path), ports)?.hub)
 }
@@ -232,4 +234,19 @@ pub proof fn stays_settled(
   prove hub.path.size > 0
   prove paths.is_below(path, hub.path) == hub.path.is_prefix_of(hub_of(path))
   prove now.is_fed(path) == (was.is_fed(path) and not paths.is_below(path, hub.path))
+}
+
+// Configuring a hub feeds its own ports, and no others.
+pub proof fn unsettles_own_ports(
+  path: PortPath,
+  ports: Ports,
+  bounces: Bounces,
+  was: Bus,
+  now: Bus,
+  hub: Device,
+) {
+  require is_settled(path, ports, bounces, was) and is_wired(path, ports)
+  require was.at(hub.path) == hub and plugged_at(hub.path, ports) == hub.model
+  require now.has_put(was, Device { ..hub, is_configured: true })
+  claim is_port_of(path, hub.path, hub.model.hub) or is_settled(path, ports, bounces, now)
 }
