@@ -304,7 +304,6 @@ pub fn Rig.unconfigure(edit self, handle: Handle) {
       is_port_of(port, device.path, device.model.hub)
     }
   } by {
-    prove is_settled(port, @ports, @bounces, @bus) and is_wired(port, @ports)
     prove plugged_at(device.path, @ports) == device.model
   }
 

@@ -231,9 +231,7 @@ pub proof fn stays_settled(
 
   claim is_settled(path, ports, bounces, now)
 
-  prove hub.path.size > 0
   prove paths.is_below(path, hub.path) == hub.path.is_prefix_of(hub_of(path))
-  prove now.is_fed(path) == (was.is_fed(path) and not paths.is_below(path, hub.path))
 }
 
 // Configuring a hub feeds its own ports, and no others.
