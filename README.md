@@ -99,10 +99,10 @@ These hold within a run, after any commands and bounces in any order.
 
 - **Budgets.** The configured devices below a hub, or the root, never need more power or bandwidth than it has. A device that can answer is only refused `configure` if a hub above it can't afford it.
 - **Ports and the bus.** A device is on the bus just when it's plugged in, its contact is closed, its port is on and not shorted, and its hub is configured. A shorted port never has power. That `switch`, `short`, `repair` and `bounce` set the port as asked, and when a bouncing contact is open, are only tested.
-- **Unplugging.** It takes the whole branch away. Every port outside the branch keeps its device, switch, short, flags and stamp.
+- **Unplugging.** It takes the whole branch away. Every port that's outside the branch keeps its device, switch, short, flags and stamp.
 - **Children first.** A caller who follows the events knows just which handle is at each port, and never hears that a hub has vanished before everything below it has, whatever the cause. The reply to a change lists all its events in order, and `events` leaves none out.
 - **Old handles.** No two devices get the same handle. Once a device has vanished, `ping`, `configure`, `unconfigure`, `suspend` and `resume` all refuse its handle as `gone`. `ping` is answered just when the device is there, awake and not in a suspended branch.
-- **Changes are visible.** Whenever a device is plugged in, is unplugged, appears or vanishes, its port's `connection` flag is raised with a new stamp, unless the port itself goes with an unplugged hub. A port's stamp never goes back while the port exists. That trips, suspending and sleep raise their flags is only tested.
+- **Changes are visible.** If a command or a bounce changes what's plugged into a port, or which handle is there, the port's `connection` flag is raised with a new stamp, unless the port itself goes with an unplugged hub. A port's stamp never goes back while the port exists. That trips, suspending and sleep raise their flags is only tested.
 - **Flags stay up.** Only two things lower a flag: unplugging a hub above its port, and a `clear` of that flag whose stamp is no older than it. A `clear` lowers all the flags that it names and that are that old.
 - **Refusals.** A refused change leaves the rig as it was. The proof leaves out one refusal, of a change with more events than the rig keeps. The server would discard that change, and a test shows that even unplugging a full rig stays under the limit.
 
