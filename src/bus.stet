@@ -25,13 +25,9 @@ pub type Bus {
   last_handle: Handle = 0,
 }
   // **Budgets.** No hub gives out more than it has.
-  claim every resource: Resource { load(@devices, [], resource) <= @root_budget.get(resource) }
+  claim is_within_budget(@devices, [], @root_budget)
   claim every device in @devices {
-    every resource: Resource {
-      if device.model.hub is some(hub) {
-        load(@devices, device.path, resource) <= hub.budget.get(resource)
-      }
-    }
+    if device.model.hub is some(hub) { is_within_budget(@devices, device.path, hub.budget) }
   }
   claim every device in @devices { device.handle <= @last_handle }
   // No two devices share a handle.
@@ -77,11 +73,17 @@ pub spec fn Bus.follows(self, earlier: Bus) -> Bool {
     }
 }
 
-// What the configured devices below a hub take between them.
+spec fn is_within_budget(devices: [Device], hub: PortPath, budget: Amounts) -> Bool {
+  load(devices, hub, :power) <= budget.power and load(devices, hub, :bandwidth) <= budget.bandwidth
+}
+
+// What the configured devices below a hub take between them. This doesn't call `Amounts.get`, as
+// the code does, since a slip there would then change the claims too.
 spec fn load(devices: [Device], hub: PortPath, resource: Resource) -> Int {
   devices.sum(device => {
     is_counted = device.is_configured and hub.is_prefix_of(device.path) and hub != device.path
-    if is_counted { device.model.needs.get(resource) } else { 0 }
+    needs = device.model.needs
+    if not is_counted { 0 } else if resource is :power { needs.power } else { needs.bandwidth }
   })
 }
 
