@@ -29,6 +29,7 @@ pub type Bus {
   claim every device in @devices {
     if device.model.hub is some(hub) { is_within_budget(@devices, device.path, hub.budget) }
   }
+  claim every method { @root_budget == old @root_budget }
   claim every device in @devices { device.handle <= @last_handle }
   // No two devices share a handle.
   claim every later in 0..@devices.size {
@@ -88,6 +89,7 @@ spec fn load(devices: [Device], hub: PortPath, resource: Resource) -> Int {
 }
 
 pub fn Bus.new(root_budget: Amounts) -> Bus {
+  claim result.root_budget == root_budget
   claim every port: PortPath { result.at(port) is none }
 
   Bus { root_budget }

@@ -27,6 +27,8 @@ pub type Rig {
   claim every path: PortPath {
     if @bounces.is_bouncing(path) { plugged_at(path, @ports) is not none }
   }
+  // **Budgets.** The root keeps the budget that it was given.
+  claim every method { @bus.root_budget == old @bus.root_budget }
   // **Events.** A caller who follows the events knows just what's on the bus.
   claim is_told(@bus, @journal)
   claim every method { (old @journal.history).is_prefix_of(@journal.history) }
@@ -50,6 +52,8 @@ pub type Rig {
   }
 
 pub fn Rig.new(root: Hub) -> Rig {
+  claim result.bus.root_budget == root.budget
+
   var ports: Ports = Table()
   wiring.add_ports([], root, edit ports)
 
