@@ -90,8 +90,11 @@ pub fn answer(rig: Rig, query: Query, run: Run) -> Text {
       == any device in rig.bus.devices { device.handle == handle and rig.bus.can_answer(device) }
   }
 
-  claim if succeeds and query is :events(after) {
-    is_listing(result, rig.journal, after else rig.journal.horizon(), run)
+  // `events` gives all that were asked for, as long as they're among the last 10,000.
+  claim if query is :events(after) {
+    since = after else max(rig.journal.history.size - 10_000, 0)
+    succeeds == (0 <= rig.journal.history.size - since <= 10_000)
+      and if succeeds { is_listing(result, rig.journal, since, run) }
   }
 
   lines = match query {
