@@ -301,6 +301,11 @@ pub fn Rig.configure(edit self, handle: Handle) {
 
 pub fn Rig.unconfigure(edit self, handle: Handle) {
   claim if (old @bus).is_retired(handle) { fails Refusal.gone }
+  claim succeeds
+    == any device in old @bus.devices { device.handle == handle and (old @bus).can_answer(device) }
+  claim if succeeds {
+    @bus.at((old @bus).device(handle).path)?.is_configured == false
+  }
 
   device = @reach(handle)
   prove every port: PortPath {
