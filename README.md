@@ -89,21 +89,22 @@ An event is `event STAMP WHAT PORT [HANDLE]`, and raises a flag on its port:
 | `suspended`, `asleep` | The device can't answer. Resume a branch from the top down |
 | `bad-stamp` | The stamp hasn't been given out in this run |
 | `events-lost` | Some events after that stamp are no longer kept, so poll instead |
-| `rig-full`, `too-deep` | The rig holds 1,024 devices, and a path has at most 16 numbers |
+| `rig-full` | The rig already holds 1,024 devices |
+| `too-deep` | A hub's path has at most 15 numbers, to leave room for its ports |
 | `unknown-command`, `line-too-long`, `server-full` | The server then closes the connection |
 
-A hub has 1 to 16 ports, an amount is at most 1,000,000,000, and a line is at most 512 bytes. A bounce's COUNT is 1 to 50, and its MS is 1 to 60,000. A connection that's silent for a minute is closed, which doesn't affect the rig.
+A hub has 1 to 16 ports, a path has at most 16 numbers, an amount is at most 1,000,000,000, and a line is at most 512 bytes. A bounce's COUNT is 1 to 50, and its MS is 1 to 60,000. A connection that's silent for a minute is closed, which doesn't affect the rig.
 
 ## What's proved
 These hold within a run, after any commands and bounces in any order.
 
-- **Budgets.** The configured devices below a hub, or the root, never need more power or bandwidth than it has. A device that can answer is only refused `configure` if a hub above it can't afford it.
+- **Budgets.** The configured devices below a hub, or the root, never need more power or bandwidth than it has. A device that can answer is only refused `configure` if a hub above it can't afford it, and `unconfigure` always gives its share back.
 - **Ports and the bus.** A device is on the bus just when it's plugged in, its contact is closed, its port is on and not shorted, and its hub is configured. A shorted port never has power. That `switch`, `short`, `repair` and `bounce` set the port as asked, and when a bouncing contact is open, are only tested.
 - **Unplugging.** It takes the whole branch away. Every port that's outside the branch keeps its device, switch, short, flags and stamp.
-- **Children first.** A caller who follows the events knows just which handle is at each port, and never hears that a hub has vanished before everything below it has, whatever the cause. The reply to a change lists all its events in order, and `events` leaves none out.
+- **Children first.** A caller who follows the events knows just which handle is at each port, and never hears that a hub has vanished before everything below it has, whatever the cause. The reply to a change lists all its events in order, and `events` gives all that are asked for, if they're among the last 10,000.
 - **Old handles.** No two devices get the same handle. Once a device has vanished, `ping`, `configure`, `unconfigure`, `suspend` and `resume` all refuse its handle as `gone`. `ping` is answered just when the device is there, awake and not in a suspended branch.
 - **Changes are visible.** If a command or a bounce changes what's plugged into a port, or which handle is there, the port's `connection` flag is raised with a new stamp, unless the port itself goes with an unplugged hub. A port's stamp never goes back while the port exists. That trips, suspending and sleep raise their flags is only tested.
-- **Flags stay up.** Only two things lower a flag: unplugging a hub above its port, and a `clear` of that flag whose stamp is no older than it. A `clear` lowers all the flags that it names and that are that old.
+- **Flags stay up.** Only two things lower a flag: unplugging a hub above its port, and `clear`. A `clear` lowers just the flags that it names, apart from any that were raised after its stamp.
 - **Refusals.** A refused change leaves the rig as it was. The proof leaves out one refusal, of a change with more events than the rig keeps. The server would discard that change, and a test shows that even unplugging a full rig stays under the limit.
 
 ### Where the proofs stop
@@ -111,6 +112,7 @@ They start from a parsed command, and end at the rig's state and the events in a
 - reading a line, the server's options, and that each command calls the rig's method of that name
 - the words of a reply, including all that `poll`, `changes` and `budgets` show, and which hub an `over-budget` names
 - what `suspend`, `resume`, `sleep` and `wake` do to a device
+- that a command has no effect besides those described, such as a `plug` ending a short, or a `repair` making a device vanish and come back
 - connections, and that several callers' commands take effect one at a time
 - refusing the handles and stamps of an earlier run, which rests on the random tag
 
