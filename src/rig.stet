@@ -98,6 +98,7 @@ pub fn Rig.plug(edit self, path: PortPath, model: Model) {
   prove every port: PortPath {
     port == path or plugged_at(port, @ports) == plugged_at(port, old @ports)
   } by {
+    // Only a hub that was plugged in had ports.
     prove is_wired(port, old @ports)
   }
 
