@@ -49,7 +49,12 @@ pub fn Bounces.is_open(self, path: PortPath) -> Bool {
   @contacts.any(bounce => bounce.edges_left % 2 == 1 and bounce.path == path)
 }
 
-pub fn Bounces.has_due_edge(self, now: MonotonicTime) -> Bool {
+// Returns the distant future if no contact is bouncing.
+pub fn Bounces.next_edge(self) -> MonotonicTime {
+  @contacts.first()?.next_edge else MonotonicTime.distant_future()
+}
+
+fn Bounces.has_due_edge(self, now: MonotonicTime) -> Bool {
   @contacts.first() is some(bounce) and bounce.next_edge <= now
 }
 

@@ -7,9 +7,11 @@ import ./protocol { Change, Query }
 import ./refusal { Refusal }
 import ./rig { Rig }
 import ./tokens { Run }
+import ./transfers { Progress, TransferId }
 
-// The reply lists the events that the change caused.
-pub fn apply(edit rig: Rig, change: Change, run: Run, now: MonotonicTime) -> Text {
+// The change happens at the time that the rig has caught up to. The reply lists the events that it
+// caused, or names the transfer that it started.
+pub fn apply(edit rig: Rig, change: Change, run: Run) -> Text {
   // **Old handles.** A handle is retired when its device vanishes, and is refused from then on.
   claim rig.bus.follows(old rig.bus)
   claim if change.handle() is some(handle) and (old rig.bus).is_retired(handle) {
@@ -24,7 +26,12 @@ pub fn apply(edit rig: Rig, change: Change, run: Run, now: MonotonicTime) -> Tex
   // **Events.** The reply has each event that the change added to the history, in order.
   claim (old rig.journal.history).is_prefix_of(rig.journal.history)
   claim if succeeds {
-    is_listing(result, rig.journal, old rig.journal.last_stamp, run)
+    if change is :transfer(_, _) {
+      rig.journal.history == old rig.journal.history
+        and result == queued_reply(rig.transfers.last_id, run)
+    } else {
+      is_listing(result, rig.journal, old rig.journal.last_stamp, run)
+    }
   }
 
   // **Flags.** A plug or an unplug raises one. Only the two changes in `may_lower` undo that.
@@ -57,7 +64,7 @@ pub fn apply(edit rig: Rig, change: Change, run: Run, now: MonotonicTime) -> Tex
     :switch(path, is_on) => rig.switch(path, is_on)
     :short(path) => rig.set_short(path, true)
     :repair(path) => rig.set_short(path, false)
-    :bounce(path, count, gap_ms) => rig.bounce(path, count, gap_ms, now)
+    :bounce(path, count, gap_ms) => rig.bounce(path, count, gap_ms)
     :sleep(path) => rig.sleep(path)
     :wake(path) => rig.wake(path)
     :configure(handle) => rig.configure(handle)
@@ -65,6 +72,7 @@ pub fn apply(edit rig: Rig, change: Change, run: Run, now: MonotonicTime) -> Tex
     :suspend(handle) => rig.suspend(handle)
     :resume(handle) => rig.resume(handle)
     :clear(path, seen, flags) => rig.clear(path, seen, flags)
+    :transfer(handle, bytes) => return queued_reply(rig.transfer(handle, bytes), run)
   }
 
   event_lines(rig.journal.events_after(before), run) + "ok\n"
@@ -108,6 +116,7 @@ pub fn answer(rig: Rig, query: Query, run: Run) -> Text {
       )
     }
     :budgets => budget_lines(rig.bus)
+    :transfers => transfer_lines(rig.transfers.list(), run)
     :events(after) => event_lines(rig.journal.events_after(after else rig.journal.horizon()), run)
     :ping(handle) => {
       _ = rig.reach(handle)
@@ -131,7 +140,23 @@ fn event_lines(events: [Event], run: Run) -> Text {
 fn event_line(event: Event, run: Run) -> Text {
   var line = "event {run.stamp_text(event.stamp)} {event.happening.name} {paths.text(event.path)}"
   if event.handle is some(handle) { line.add(" {run.handle_text(handle)}") }
+  if event.ending is some(ending) {
+    line.add(" {run.transfer_text(ending.id)} moved={ending.moved}")
+  }
+
   line + "\n"
+}
+
+fn queued_reply(id: TransferId, run: Run) -> Text { "queued {run.transfer_text(id)}\nok\n" }
+
+fn transfer_lines(listed: [Progress], run: Run) -> Text {
+  listed.map(progress => transfer_line(progress, run)).join("")
+}
+
+fn transfer_line(progress: Progress, run: Run) -> Text {
+  Progress { id, path, handle, state, moved, bytes } = progress
+  names = "{run.transfer_text(id)} {paths.text(path)} {run.handle_text(handle)}"
+  "transfer {names} state={state.name} moved={moved}/{bytes}\n"
 }
 
 fn port_lines(rig: Rig, ports: [PortPath], run: Run) -> Text {

@@ -3,13 +3,14 @@ import shared_state { Table, Visitor }
 import ./bus { Handle }
 import ./paths { PortPath }
 import ./refusal { Refusal }
+import ./transfers { TransferId }
 
 const max_events = 10_000
 
 // Events are numbered from 1, so the stamp 0 comes before them all.
 pub type Stamp = Size
 
-pub type Flag = connection | overcurrent | suspend | sleep
+pub type Flag = connection | overcurrent | suspend | sleep | transfer
 
 // Every event raises a flag on its port.
 pub table Happening | flag: Flag {
@@ -22,9 +23,21 @@ pub table Happening | flag: Flag {
   resumed           | :suspend
   slept             | :sleep
   woke              | :sleep
+  completed         | :transfer
+  cancelled         | :transfer
+  aborted           | :transfer
 }
 
-pub data Event { stamp: Stamp, path: PortPath, happening: Happening, handle: Handle? = none }
+// The transfer that an event ends, and how many bytes it had moved.
+pub data Ending { id: TransferId, moved: Int }
+
+pub data Event {
+  stamp: Stamp,
+  path: PortPath,
+  happening: Happening,
+  handle: Handle? = none,
+  ending: Ending? = none,
+}
 
 pub type Journal {
   pub readonly last_stamp: Stamp = 0,
@@ -83,6 +96,7 @@ spec fn can_come_next(
       }
     }
     :plugged | :unplugged | :tripped | :suspended | :resumed | :slept | :woke => true
+    :completed | :cancelled | :aborted => true
   }
 }
 
@@ -98,9 +112,15 @@ pub fn Journal.visit_tables(edit self, edit visitor: Visitor) {
   @port_stamps.visit(edit visitor)
 }
 
-pub fn Journal.record(edit self, path: PortPath, happening: Happening, handle: Handle? = none) {
+pub fn Journal.record(
+  edit self,
+  path: PortPath,
+  happening: Happening,
+  handle: Handle? = none,
+  ending: Ending? = none,
+) {
   proved require can_come_next(@history, path, happening, handle)
-  claim @history == old @history + [Event { stamp: @last_stamp, path, happening, handle }]
+  claim @history == old @history + [Event { stamp: @last_stamp, path, happening, handle, ending }]
   claim every port: PortPath {
     handle_heard(@history, port) == match happening {
       :appeared if port == path => handle
@@ -127,7 +147,7 @@ pub fn Journal.record(edit self, path: PortPath, happening: Happening, handle: H
   @flags.put((path, happening.flag), @last_stamp)
   @port_stamps.put(path, @last_stamp)
 
-  event = Event { stamp: @last_stamp, path, happening, handle }
+  event = Event { stamp: @last_stamp, path, happening, handle, ending }
   @history = proof_only(@history + [event])
   @recent.put(slot(@last_stamp), event)
 }

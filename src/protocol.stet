@@ -6,6 +6,7 @@ import ./journal { Flag, Stamp }
 import ./paths { PortPath }
 import ./refusal { Refusal }
 import ./tokens { Run }
+import ./transfers { ByteCount }
 
 pub type Request = change(Change) | query(Query)
 
@@ -23,10 +24,12 @@ pub type Change =
   | suspend(Handle)
   | resume(Handle)
   | clear(path: PortPath, seen: Stamp, flags: List<Flag>)
+  | transfer(Handle, ByteCount)
 
 pub spec fn Change.handle(self) -> Handle? {
   match self {
     :configure(handle) | :unconfigure(handle) | :suspend(handle) | :resume(handle) => handle
+    :transfer(handle, _) => handle
     :plug(_, _) | :unplug(_) | :switch(_, _) | :short(_) | :repair(_) | :bounce(_, _, _) => none
     :sleep(_) | :wake(_) | :clear(_, _, _) => none
   }
@@ -39,6 +42,7 @@ pub type Query =
   | budgets
   | events(after: Stamp?)
   | ping(Handle)
+  | transfers
 
 pub fn parse(line: [u8], run: Run) -> Request {
   words = (line.utf8() else fail Refusal.unknown_command).words().list()
@@ -68,11 +72,17 @@ pub fn parse(line: [u8], run: Run) -> Request {
       [port, stamp, ..] = arguments else fail Refusal.bad_arguments
       :change(:clear(parse_path(port), run.parse_stamp(stamp), parse_flags(arguments[2..])))
     }
+    "transfer" => {
+      [handle, count] = arguments else fail Refusal.bad_arguments
+      bytes = ByteCount.of(parse_number(count)) else fail Refusal.bad_arguments
+      :change(:transfer(run.parse_handle(handle), bytes))
+    }
     "poll" if arguments.is_empty() => :query(:poll_all)
     "poll" => :query(:poll(parse_path(only(arguments))))
-    "changes" | "budgets" if not arguments.is_empty() => fail Refusal.bad_arguments
+    "changes" | "budgets" | "transfers" if not arguments.is_empty() => fail Refusal.bad_arguments
     "changes" => :query(:changes)
     "budgets" => :query(:budgets)
+    "transfers" => :query(:transfers)
     "events" if arguments.is_empty() => :query(:events(none))
     "events" => :query(:events(run.parse_stamp(only(arguments))))
     "ping" => :query(:ping(run.parse_handle(only(arguments))))
@@ -86,6 +96,8 @@ fn only(arguments: [Str]) -> Str {
 }
 
 fn parse_path(word: Str) -> PortPath { paths.parse(word) else fail Refusal.bad_arguments }
+
+fn parse_number(word: Str) -> Int { word.parse_digits(10) else fail Refusal.bad_arguments }
 
 fn parse_bounce(arguments: [Str]) -> Change? {
   [port, count, gap_ms] = arguments else return none

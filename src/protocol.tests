@@ -15,6 +15,7 @@ test "the largest numbers that README.md allows are accepted" {
   expect parse("plug 16 hub ports=16 {needs} max-power=1000000000 max-bandwidth=1000000000", run)
     == :change(:plug([16], Model { needs: most, hub: Hub { ports: 16, budget: most } }))
   expect parse("bounce 1 50 60000", run) == :change(:bounce([1], 50, 60_000))
+  expect parse("transfer h1-5e1f09c2 1000000000", run) == :change(:transfer(1, 1_000_000_000))
 }
 
 test "a word too many is refused" {
@@ -26,7 +27,8 @@ test "a word too many is refused" {
     "{each("configure", "unconfigure", "suspend", "resume", "ping")} h1-5e1f09c2",
     "clear 1 s1-5e1f09c2 sleep",
     "events s1-5e1f09c2",
-    each("changes", "budgets"),
+    "transfer h1-5e1f09c2 1",
+    each("changes", "budgets", "transfers"),
   )
   expect parse(line, run) succeeds
   expect parse("{line} 1", run) fails :bad_arguments
@@ -60,6 +62,9 @@ test "a command with the wrong arguments is refused" {
     "bounce 1 3 60001",
     "unplug",
     "events 7",
+    "transfer h1-5e1f09c2 {each("", "0", "-1", "1.5", "1000000001", "99999999999999999999")}",
+    "transfer h1-00000000 0",
+    "transfer t1-5e1f09c2 1",
   )
   expect parse(line, run) fails :bad_arguments
 }

@@ -14,6 +14,9 @@ pub type Refusal =
   | gone
   | suspended
   | asleep
+  | unconfigured
+  | no_bandwidth
+  | queue_full
   | over_budget(hub: PortPath, resource: Resource)
   | bad_stamp
   | events_lost
@@ -31,6 +34,9 @@ pub fn Refusal.reply(self) -> Text {
     :gone => "gone"
     :suspended => "suspended"
     :asleep => "asleep"
+    :unconfigured => "unconfigured"
+    :no_bandwidth => "no-bandwidth"
+    :queue_full => "queue-full"
     :over_budget(hub, resource) => "over-budget {paths.text(hub)} {resource.name}"
     :bad_stamp => "bad-stamp"
     :events_lost => "events-lost"

@@ -7,10 +7,11 @@ import ./hardware { Hub, Model }
 import ./journal { Flag, Journal, Stamp }
 import ./paths { PortPath }
 import ./refusal { Refusal }
+import ./transfers { ByteCount, TransferId, Transfers }
 import ./wiring { Port, Ports, is_port_of, is_settled, is_told, is_wired, plugged_at, settle }
 
 const max_devices = 1024
-const edges_per_batch = 200
+const steps_per_batch = 200
 
 pub shared port SharedRig = SharedState<Rig>
 
@@ -18,6 +19,7 @@ pub type Rig {
   ports: Ports = Table(),
   bounces: Bounces = Bounces(),
   pub readonly bus: Bus,
+  pub readonly transfers: Transfers = Transfers(),
   pub readonly journal: Journal = Journal(),
 }
   // **Ports and the bus.** The bus has just the devices that the ports' state calls for.
@@ -103,7 +105,7 @@ pub fn Rig.plug(edit self, path: PortPath, model: Model) {
   }
 
   @journal.record(path, :plugged)
-  settle(path, edit @ports, @bounces, edit @bus, edit @journal)
+  settle(path, edit @ports, @bounces, edit @bus, edit @transfers, edit @journal)
 }
 
 // A hub takes its ports with it, and everything that's plugged into them.
@@ -131,7 +133,7 @@ pub fn Rig.unplug(edit self, path: PortPath) {
 
   if @port(path).plugged is none { fail Refusal.empty }
 
-  wiring.disconnect(path, edit @bus, edit @journal)
+  wiring.disconnect(path, edit @bus, edit @transfers, edit @journal)
   wiring.remove_ports_below(path, edit @ports, edit @journal)
   @ports.at_to_edit(path).plugged = none
   @bounces.stop_within(path)
@@ -151,7 +153,7 @@ pub fn Rig.switch(edit self, path: PortPath, is_on: Bool) {
   claim succeeds == (old @ports).has(path)
 
   wiring.port_to_edit(edit @ports, path).is_switched_on = is_on
-  settle(path, edit @ports, @bounces, edit @bus, edit @journal)
+  settle(path, edit @ports, @bounces, edit @bus, edit @transfers, edit @journal)
 }
 
 // The fault is in the port, so it outlasts whatever is plugged in.
@@ -159,31 +161,15 @@ pub fn Rig.set_short(edit self, path: PortPath, is_shorted: Bool) {
   claim succeeds == (old @ports).has(path)
 
   wiring.port_to_edit(edit @ports, path).is_shorted = is_shorted
-  settle(path, edit @ports, @bounces, edit @bus, edit @journal)
+  settle(path, edit @ports, @bounces, edit @bus, edit @transfers, edit @journal)
 }
 
-pub fn Rig.bounce(
-  edit self,
-  path: PortPath,
-  count: BounceCount,
-  gap_ms: GapMs,
-  now: MonotonicTime,
-) {
+pub fn Rig.bounce(edit self, path: PortPath, count: BounceCount, gap_ms: GapMs) {
   claim succeeds == (plugged_at(path, old @ports) is not none)
 
   if @port(path).plugged is none { fail Refusal.empty }
-  @bounces.start(path, count, gap_ms, now)
-  settle(path, edit @ports, @bounces, edit @bus, edit @journal)
-}
-
-pub fn Rig.is_behind(self, now: MonotonicTime) -> Bool { @bounces.has_due_edge(now) }
-
-// Plays out a batch of the bounces that are due. Call it for as long as `is_behind`.
-pub fn Rig.catch_up(edit self, now: MonotonicTime) {
-  for _ in 0..edges_per_batch {
-    path = @bounces.take_due_edge(now) else return
-    settle(path, edit @ports, @bounces, edit @bus, edit @journal)
-  }
+  @bounces.start(path, count, gap_ms, @transfers.now)
+  settle(path, edit @ports, @bounces, edit @bus, edit @transfers, edit @journal)
 }
 
 pub fn Rig.sleep(edit self, path: PortPath) { @set_asleep(@peripheral_at(path), true) }
@@ -296,7 +282,7 @@ pub fn Rig.configure(edit self, handle: Handle) {
         and plugged_at(path, @ports) == plugged_at(path, old @ports)
     }
 
-    settle(port, edit @ports, @bounces, edit @bus, edit @journal)
+    settle(port, edit @ports, @bounces, edit @bus, edit @transfers, edit @journal)
   }
 }
 
@@ -317,7 +303,8 @@ pub fn Rig.unconfigure(edit self, handle: Handle) {
     prove plugged_at(device.path, @ports) == device.model
   }
 
-  wiring.disconnect_below(device, edit @bus, edit @journal)
+  wiring.disconnect_below(device, edit @bus, edit @transfers, edit @journal)
+  @transfers.end_all(device.path, :cancelled, edit @journal)
   @bus.unconfigure(handle)
   prove every path: PortPath { is_settled(path, @ports, @bounces, @bus) } by {
     wiring.stays_settled(path, @ports, @bounces, old @bus, @bus, device)
@@ -331,6 +318,10 @@ pub fn Rig.resume(edit self, handle: Handle) {
   device = @reach_port(handle)
   @set_suspended(device, false)
   @set_asleep(device, false)
+}
+
+pub fn Rig.transfer(edit self, handle: Handle, bytes: ByteCount) -> TransferId {
+  @transfers.start(@reach(handle), bytes)
 }
 
 // Finds a device, and fails unless it can answer the driver.
@@ -352,6 +343,28 @@ fn Rig.reach_port(self, handle: Handle) -> Device {
   }
 
   device
+}
+
+// ## Time
+
+// Returns when the next completion or bounce edge is due, or else the distant future.
+pub fn Rig.next_due(self) -> MonotonicTime {
+  min(@transfers.next_completion(), @bounces.next_edge())
+}
+
+pub fn Rig.is_behind(self, now: MonotonicTime) -> Bool { @next_due() <= now }
+
+// Moves the rig's clock toward `now`, and plays out a batch of the completions and bounce edges on
+// the way. Call it for as long as `is_behind`. No time passes in any other method.
+pub fn Rig.catch_up(edit self, now: MonotonicTime) {
+  for _ in 0..steps_per_batch {
+    @transfers.run_until(min(now, @bounces.next_edge()))
+
+    // At the same instant, completions go ahead of edges.
+    if @transfers.complete_next(edit @journal) { continue }
+    path = @bounces.take_due_edge(@transfers.now) else return
+    settle(path, edit @ports, @bounces, edit @bus, edit @transfers, edit @journal)
+  }
 }
 
 // ## Suspending and sleep

@@ -34,21 +34,31 @@ pub fn handle_connection(edit connection: listener.Connection, run: Run) {
 }
 
 fn respond(edit connection: listener.Connection, request: Request, run: Run) -> Text {
-  if request is :query(:poll_all | :changes | :events(_)) {
+  if request is :query(:poll_all | :changes | :events(_) | :transfers) {
     connection.reserve_memory(listing_memory)
   }
 
   now = catch_up()
   match request {
     :change(change) => {
-      shared_state.change(SharedRig, (rig, _) => commands.apply(edit rig, change, run, now))
+      shared_state.change(SharedRig, (rig, _) => {
+        rig.catch_up(now)  // Nothing is due, so this only moves the clock.
+        commands.apply(edit rig, change, run)
+      })
     }
-    :query(query) => shared_state.read(SharedRig, rig => commands.answer(rig, query, run))
+    :query(query) => {
+      // No other query shows the time that has passed since the last event.
+      if query is :transfers {
+        shared_state.change(SharedRig, (rig, _) => rig.catch_up(now))
+      }
+
+      shared_state.read(SharedRig, rig => commands.answer(rig, query, run))
+    }
   }
 }
 
-// Plays out the bounces that are due, and returns the time that the rig has reached. Nobody can see
-// the rig between requests, so doing this ahead of each one is as good as a timer.
+// Plays out the completions and bounces that are due, and returns the time up to which it has.
+// Nobody can see the rig between requests, so doing this ahead of each one is as good as a timer.
 fn catch_up() -> MonotonicTime {
   loop {
     now = Clock.monotonic()

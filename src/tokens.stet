@@ -1,4 +1,5 @@
-// How handles and stamps are written for callers, as in `h4-5e1f09c2` and `s17-5e1f09c2`.
+// How handles, stamps and transfer IDs are written for callers, as in `h4-5e1f09c2`,
+// `s17-5e1f09c2` and `t2-5e1f09c2`.
 //
 // The numbers start again when the server does. So each token ends with a tag that's drawn for this
 // run, and a caller who kept one across a restart can't hit something new with it.
@@ -6,6 +7,7 @@ import codec
 import ./bus { Handle }
 import ./journal { Stamp }
 import ./refusal { Refusal }
+import ./transfers { TransferId }
 
 const tag_size = 8
 
@@ -28,6 +30,8 @@ pub fn Run.parse_stamp(self, word: Str) -> Stamp {
   if tag != @tag { fail Refusal.bad_stamp }
   number
 }
+
+pub fn Run.transfer_text(self, id: TransferId) -> Text { "t{id}-{@tag}" }
 
 fn split_token(prefix: Str, word: Str) -> (Size, Text)? {
   (digits, rest) = (try word.strip_prefix(prefix)).cut('-')

@@ -46,6 +46,7 @@ pub fn Caller.set_up(edit self, lines: [Str]) {
 pub fn Caller.wait(edit self, time: Duration) -> List<Text> {
   before = @rig.journal.last_stamp
   @now += time
+  @rig.catch_up(@now)
   while @rig.is_behind(@now) { @rig.catch_up(@now) }
 
   @events_of("events s{before}")
@@ -53,11 +54,11 @@ pub fn Caller.wait(edit self, time: Duration) -> List<Text> {
 
 fn Caller.carry_out(edit self, line: Str) -> Text {
   match protocol.parse(line, run) {
-    :change(change) => commands.apply(edit @rig, change, run, @now)
+    :change(change) => commands.apply(edit @rig, change, run)
     :query(query) => commands.answer(@rig, query, run)
   }
 }
 
 fn is_token(word: Str) -> Bool {
-  word.size > 1 and word[0] is 'h' | 's' and word[1].is_digit()
+  word.size > 1 and word[0] is 'h' | 's' | 't' and word[1].is_digit()
 }

@@ -9,6 +9,7 @@ import ./hardware { Hub, Model, PortNumber }
 import ./journal { Journal, handle_heard }
 import ./paths { PortPath, hub_of }
 import ./refusal { Refusal }
+import ./transfers { Transfers }
 
 pub data Port { plugged: Model? = none, is_switched_on: Bool = true, is_shorted: Bool = false }
 
@@ -118,6 +119,7 @@ pub fn settle(
   edit ports: Ports,
   bounces: Bounces,
   edit bus: Bus,
+  edit transfers: Transfers,
   edit journal: Journal,
 ) {
   proved require ports.has(path) and path.size > 0 and is_told(bus, journal)
@@ -149,11 +151,11 @@ pub fn settle(
       and ports.at(path).plugged is some(model) {
     if bus.device_at(path) is none { journal.record(path, :appeared, bus.connect(path, model)) }
   } else {
-    disconnect(path, edit bus, edit journal)
+    disconnect(path, edit bus, edit transfers, edit journal)
   }
 }
 
-pub fn disconnect(path: PortPath, edit bus: Bus, edit journal: Journal) {
+pub fn disconnect(path: PortPath, edit bus: Bus, edit transfers: Transfers, edit journal: Journal) {
   proved require is_told(bus, journal)
   claim every port: PortPath {
     bus.at(port) == if path.is_prefix_of(port) { none } else { (old bus).at(port) }
@@ -173,12 +175,18 @@ pub fn disconnect(path: PortPath, edit bus: Bus, edit journal: Journal) {
       handle_heard(journal.history, port) == if is_done { none } else { (old bus).at(port)?.handle }
     }
 
+    transfers.end_all(device.path, :aborted, edit journal)
     journal.record(device.path, :vanished, device.handle)
   }
 }
 
 // Disconnects a hub's ports in turn.
-pub fn disconnect_below(hub: Device, edit bus: Bus, edit journal: Journal) {
+pub fn disconnect_below(
+  hub: Device,
+  edit bus: Bus,
+  edit transfers: Transfers,
+  edit journal: Journal,
+) {
   proved require is_told(bus, journal) and every port: PortPath {
     if bus.at(port) is not none and hub_of(port) == hub.path {
       is_port_of(port, hub.path, hub.model.hub)
@@ -208,7 +216,7 @@ pub fn disconnect_below(hub: Device, edit bus: Bus, edit journal: Journal) {
       bus.at(path) == if is_done { none } else { (old bus).at(path) }
     }
 
-    disconnect(port, edit bus, edit journal)
+    disconnect(port, edit bus, edit transfers, edit journal)
   }
 }
 

@@ -1,0 +1,161 @@
+// The transfers that haven't ended, and how far each has got.
+import ./bus { Device, Handle }
+import ./journal { Ending, Happening, Journal }
+import ./paths { PortPath }
+import ./refusal { Refusal }
+
+const max_per_device = 8
+
+// Transfers are numbered from 1, across the rig.
+pub type TransferId = Size
+pub type ByteCount = Int where 1 <= it <= 1_000_000_000
+type Kbps = Int where 1 <= it <= 1_000_000_000
+
+data Transfer { id: TransferId, bytes: ByteCount }
+
+// One device's transfers, oldest first. Only the oldest runs.
+data Queue {
+  handle: Handle,
+  kbps: Kbps,
+  transfers: List<Transfer>,
+  time_left: Duration,  // how much longer the oldest has to run
+}
+
+pub type State = moving | waiting
+
+// What a caller is shown of a transfer.
+pub data Progress {
+  id: TransferId,
+  path: PortPath,
+  handle: Handle,
+  state: State,
+  moved: Int,
+  bytes: ByteCount,
+}
+
+// A port has a queue only while its device has transfers. The queues are in a Map and not a Table,
+// since moving the clock edits them all anyway.
+pub type Transfers {
+  // the time that they've run until
+  pub readonly now: MonotonicTime = MonotonicTime.distant_past(),
+  pub readonly last_id: TransferId = 0,
+  queues: Map<PortPath, Queue> = Map(),
+}
+
+pub fn Transfers.new() -> Transfers { Transfers {} }
+
+// ## Starting
+
+pub fn Transfers.start(edit self, device: Device, bytes: ByteCount) -> TransferId {
+  if device.model.hub is not none { fail Refusal.no_peripheral }
+  if not device.is_configured { fail Refusal.unconfigured }
+  kbps = Kbps.of(device.model.needs.bandwidth) else fail Refusal.no_bandwidth
+  if @count_at(device.path) >= max_per_device { fail Refusal.queue_full }
+
+  @last_id += 1
+  transfer = Transfer { id: @last_id, bytes }
+  if edit @queues.get(device.path) is some(queue) {
+    queue.transfers.push(transfer)
+  } else {
+    time_left = time_to_move(bytes, kbps)
+    @queues[device.path] = Queue { handle: device.handle, kbps, transfers: [transfer], time_left }
+  }
+
+  @last_id
+}
+
+fn Transfers.count_at(self, path: PortPath) -> Size { @queues.get(path)?.transfers.size else 0 }
+
+// ## Moving
+
+// A kilobit a second is a bit a millisecond.
+fn time_to_move(bytes: ByteCount, kbps: Kbps) -> Duration {
+  Duration.from_ms((bytes * 8).ceil_div(kbps))
+}
+
+// Returns how many bytes the transfer at this place in the queue has moved.
+fn Queue.moved(self, at: Size) -> Int {
+  if at > 0 { return 0 }
+
+  bytes = @transfers[0].bytes
+  if @time_left == 0s { return bytes }
+  (time_to_move(bytes, @kbps) - @time_left).ms() * @kbps / 8
+}
+
+// Returns when the next transfer will have moved all its bytes, or else the distant future.
+pub fn Transfers.next_completion(self) -> MonotonicTime {
+  var next = MonotonicTime.distant_future()
+  for _, queue in @queues { next = min(next, @now + queue.time_left) }
+
+  next
+}
+
+// Moves the clock on to `time`, or to the next completion if that's sooner.
+pub fn Transfers.run_until(edit self, time: MonotonicTime) {
+  until = min(time, @next_completion())
+  if until <= @now { return }
+
+  elapsed = until - @now
+  for _, edit queue in @queues { queue.time_left -= elapsed }
+
+  @now = until
+}
+
+// ## Ending
+
+// Of the transfers that have moved all their bytes, this completes the one with the lowest ID.
+// Returns false if there's none.
+pub fn Transfers.complete_next(edit self, edit journal: Journal) -> Bool {
+  path = @first_finished() else return false
+  @end(path, 0, :completed, edit journal)
+  true
+}
+
+fn Transfers.first_finished(self) -> PortPath? {
+  var first: PortPath? = none, lowest_id = @last_id
+  for path, queue in @queues {
+    if queue.time_left == 0s and queue.transfers[0].id <= lowest_id {
+      first = path
+      lowest_id = queue.transfers[0].id
+    }
+  }
+
+  first
+}
+
+// Ends all the transfers of the device at `path`, oldest first.
+pub fn Transfers.end_all(edit self, path: PortPath, how: Happening, edit journal: Journal) {
+  while @queues.has(path) { @end(path, 0, how, edit journal) }
+}
+
+// This is the only way out of a queue, so no transfer goes without its event.
+fn Transfers.end(edit self, path: PortPath, at: Size, how: Happening, edit journal: Journal) {
+  edit queue = @queues[path]
+  ending = Ending { id: queue.transfers[at].id, moved: queue.moved(at) }
+  journal.record(path, how, queue.handle, ending)
+
+  _ = queue.transfers.remove(at)
+  if queue.transfers.is_empty() {
+    @queues.swap_remove(path)
+  } else if at == 0 {
+    queue.time_left = time_to_move(queue.transfers[0].bytes, queue.kbps)
+  }
+}
+
+// ## Looking
+
+// Returns the transfers that haven't ended, lowest ID first.
+pub fn Transfers.list(self) -> List<Progress> {
+  var all = List<Progress>()
+  for path, queue in @queues {
+    for at in 0..queue.transfers.size { all.push(queue.progress(path, at)) }
+  }
+
+  all.sorted_by(progress => progress.id)
+}
+
+fn Queue.progress(self, path: PortPath, at: Size) -> Progress {
+  Transfer { id, bytes } = @transfers[at]
+  state: State = if at > 0 { :waiting } else { :moving }
+  Progress { id, path, handle: @handle, state, moved: @moved(at), bytes }
+}
