@@ -305,6 +305,13 @@ pub spec fn Bus.can_answer(self, device: Device) -> Bool {
   }
 }
 
+pub fn Bus.is_active(self, device: Device) -> Bool {
+  claim result == @can_answer(device)
+
+  not device.is_asleep
+    and not @devices.any(above => above.is_suspended and is_within(device.path, above.path))
+}
+
 // Returns the suspended devices at `path` and above it, from the root down.
 pub fn Bus.suspended_on_way_to(self, path: PortPath) -> List<Device> {
   @devices.filter(device => device.is_suspended and is_within(path, device.path))

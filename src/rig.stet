@@ -375,6 +375,7 @@ fn Rig.set_suspended(edit self, device: Device, is_suspended: Bool) {
 
   if @bus.set_suspended(device.handle, is_suspended) {
     @journal.record(device.path, if is_suspended { :suspended } else { :resumed }, device.handle)
+    @transfers.update_pauses(device.path, @bus)
   }
 }
 
@@ -383,5 +384,6 @@ fn Rig.set_asleep(edit self, device: Device, is_asleep: Bool) {
 
   if @bus.set_asleep(device.handle, is_asleep) {
     @journal.record(device.path, if is_asleep { :slept } else { :woke }, device.handle)
+    @transfers.update_pauses(device.path, @bus)
   }
 }

@@ -1,5 +1,5 @@
 // The transfers that haven't ended, and how far each has got.
-import ./bus { Device, Handle }
+import ./bus { Bus, Device, Handle }
 import ./journal { Ending, Happening, Journal }
 import ./paths { PortPath }
 import ./refusal { Refusal }
@@ -19,9 +19,10 @@ data Queue {
   kbps: Kbps,
   transfers: List<Transfer>,
   time_left: Duration,  // how much longer the oldest has to run
+  is_paused: Bool = false,
 }
 
-pub type State = moving | waiting
+pub type State = moving | paused | waiting
 
 // What a caller is shown of a transfer.
 pub data Progress {
@@ -85,7 +86,9 @@ fn Queue.moved(self, at: Size) -> Int {
 // Returns when the next transfer will have moved all its bytes, or else the distant future.
 pub fn Transfers.next_completion(self) -> MonotonicTime {
   var next = MonotonicTime.distant_future()
-  for _, queue in @queues { next = min(next, @now + queue.time_left) }
+  for _, queue in @queues {
+    if not queue.is_paused { next = min(next, @now + queue.time_left) }
+  }
 
   next
 }
@@ -96,9 +99,20 @@ pub fn Transfers.run_until(edit self, time: MonotonicTime) {
   if until <= @now { return }
 
   elapsed = until - @now
-  for _, edit queue in @queues { queue.time_left -= elapsed }
+  for _, edit queue in @queues {
+    if not queue.is_paused { queue.time_left -= elapsed }
+  }
 
   @now = until
+}
+
+// Call this when the device at `top` has been suspended or resumed, or has slept or woken.
+pub fn Transfers.update_pauses(edit self, top: PortPath, bus: Bus) {
+  for device in bus.devices {
+    if paths.is_within(device.path, top) and edit @queues.get(device.path) is some(queue) {
+      queue.is_paused = not bus.is_active(device)
+    }
+  }
 }
 
 // ## Ending
@@ -156,6 +170,6 @@ pub fn Transfers.list(self) -> List<Progress> {
 
 fn Queue.progress(self, path: PortPath, at: Size) -> Progress {
   Transfer { id, bytes } = @transfers[at]
-  state: State = if at > 0 { :waiting } else { :moving }
+  state: State = if at > 0 { :waiting } else if @is_paused { :paused } else { :moving }
   Progress { id, path, handle: @handle, state, moved: @moved(at), bytes }
 }

@@ -127,3 +127,43 @@ test "the end of a transfer raises a flag, which is listed last" {
   caller.set_up([each("clear 1.1 s8", "clear 1.1 s8 transfer connection")])
   expect caller.fields("1.1", "flags") == "sleep"
 }
+
+test "a paused transfer goes on from where it stopped" {
+  var caller = with_peripherals()
+  caller.set_up(["transfer h2 3000", "transfer h2 3000"])
+  _ = caller.wait(200ms)
+  caller.set_up([each("sleep 1.1", "suspend h2", "suspend h1")])
+  expect caller.wait(5s).is_empty()
+  expect caller.send("transfers") == [
+    "transfer t1 1.1 h2 state=paused moved=600/3000",
+    "transfer t2 1.1 h2 state=waiting moved=0/3000",
+    "ok",
+  ]
+
+  caller.set_up(["wake 1.1"])
+  expect caller.wait(799ms).is_empty()
+  expect caller.wait(1ms) == ["completed 1.1 h2 t1 moved=3000"]
+}
+
+test "a transfer stays paused until the last cause has ended" {
+  var caller = with_peripherals()
+  caller.set_up(["transfer h2 3", "transfer h3 1", each("sleep 1.1", "suspend h2")])
+  caller.set_up(["suspend h1", "resume h1"])
+  expect caller.wait(1s) == ["completed 1.2 h3 t2 moved=1"]
+
+  caller.set_up(["resume h2"])
+  expect caller.wait(1ms) == ["completed 1.1 h2 t1 moved=3"]
+}
+
+test "parts of a millisecond add up across pauses" {
+  var caller = with_peripherals()
+  caller.set_up(["transfer h2 3000"])
+  for _ in 0..10 {
+    _ = caller.wait(450us)
+    caller.set_up(["suspend h2"])
+    _ = caller.wait(700us)
+    caller.set_up(["resume h2"])
+  }
+
+  expect caller.send("transfers")[0] == "transfer t1 1.1 h2 state=moving moved=12/3000"
+}
