@@ -73,6 +73,7 @@ pub fn apply(edit rig: Rig, change: Change, run: Run) -> Text {
     :resume(handle) => rig.resume(handle)
     :clear(path, seen, flags) => rig.clear(path, seen, flags)
     :transfer(handle, bytes) => return queued_reply(rig.transfer(handle, bytes), run)
+    :cancel(id) => rig.cancel(id)
   }
 
   event_lines(rig.journal.events_after(before), run) + "ok\n"

@@ -6,7 +6,7 @@ import ./journal { Flag, Stamp }
 import ./paths { PortPath }
 import ./refusal { Refusal }
 import ./tokens { Run }
-import ./transfers { ByteCount }
+import ./transfers { ByteCount, TransferId }
 
 pub type Request = change(Change) | query(Query)
 
@@ -25,13 +25,14 @@ pub type Change =
   | resume(Handle)
   | clear(path: PortPath, seen: Stamp, flags: List<Flag>)
   | transfer(Handle, ByteCount)
+  | cancel(TransferId)
 
 pub spec fn Change.handle(self) -> Handle? {
   match self {
     :configure(handle) | :unconfigure(handle) | :suspend(handle) | :resume(handle) => handle
     :transfer(handle, _) => handle
     :plug(_, _) | :unplug(_) | :switch(_, _) | :short(_) | :repair(_) | :bounce(_, _, _) => none
-    :sleep(_) | :wake(_) | :clear(_, _, _) => none
+    :sleep(_) | :wake(_) | :clear(_, _, _) | :cancel(_) => none
   }
 }
 
@@ -77,6 +78,7 @@ pub fn parse(line: [u8], run: Run) -> Request {
       bytes = ByteCount.of(parse_number(count)) else fail Refusal.bad_arguments
       :change(:transfer(run.parse_handle(handle), bytes))
     }
+    "cancel" => :change(:cancel(run.parse_transfer(only(arguments))))
     "poll" if arguments.is_empty() => :query(:poll_all)
     "poll" => :query(:poll(parse_path(only(arguments))))
     "changes" | "budgets" | "transfers" if not arguments.is_empty() => fail Refusal.bad_arguments

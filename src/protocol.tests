@@ -28,6 +28,7 @@ test "a word too many is refused" {
     "clear 1 s1-5e1f09c2 sleep",
     "events s1-5e1f09c2",
     "transfer h1-5e1f09c2 1",
+    "cancel t1-5e1f09c2",
     each("changes", "budgets", "transfers"),
   )
   expect parse(line, run) succeeds

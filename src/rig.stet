@@ -324,6 +324,8 @@ pub fn Rig.transfer(edit self, handle: Handle, bytes: ByteCount) -> TransferId {
   @transfers.start(@reach(handle), bytes)
 }
 
+pub fn Rig.cancel(edit self, id: TransferId) { @transfers.cancel(id, edit @journal) }
+
 // Finds a device, and fails unless it can answer the driver.
 pub fn Rig.reach(self, handle: Handle) -> Device {
   claim succeeds

@@ -33,6 +33,12 @@ pub fn Run.parse_stamp(self, word: Str) -> Stamp {
 
 pub fn Run.transfer_text(self, id: TransferId) -> Text { "t{id}-{@tag}" }
 
+pub fn Run.parse_transfer(self, word: Str) -> TransferId {
+  (number, tag) = split_token("t", word) else fail Refusal.bad_arguments
+  if tag != @tag { fail Refusal.gone }
+  number
+}
+
 fn split_token(prefix: Str, word: Str) -> (Size, Text)? {
   (digits, rest) = (try word.strip_prefix(prefix)).cut('-')
   tag = try rest

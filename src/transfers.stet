@@ -137,6 +137,20 @@ fn Transfers.first_finished(self) -> PortPath? {
   first
 }
 
+pub fn Transfers.cancel(edit self, id: TransferId, edit journal: Journal) {
+  (path, at) = @find(id) else fail Refusal.gone
+  @end(path, at, :cancelled, edit journal)
+}
+
+// Returns a transfer's port, and its place in the queue there.
+fn Transfers.find(self, id: TransferId) -> (PortPath, Size)? {
+  for path, queue in @queues {
+    if queue.transfers.find_where(transfer => transfer.id == id) is some(at) { return (path, at) }
+  }
+
+  none
+}
+
 // Ends all the transfers of the device at `path`, oldest first.
 pub fn Transfers.end_all(edit self, path: PortPath, how: Happening, edit journal: Journal) {
   while @queues.has(path) { @end(path, 0, how, edit journal) }

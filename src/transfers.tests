@@ -167,3 +167,25 @@ test "parts of a millisecond add up across pauses" {
 
   expect caller.send("transfers")[0] == "transfer t1 1.1 h2 state=moving moved=12/3000"
 }
+
+test "cancelling a moving transfer starts the next, and a waiting one leaves the oldest alone" {
+  var caller = with_peripherals()
+  caller.set_up(["transfer h2 300", "transfer h2 300", "transfer h2 300"])
+  _ = caller.wait(10ms)
+  expect caller.events_of("cancel t2") == ["cancelled 1.1 h2 t2 moved=0"]
+  _ = caller.wait(10ms)
+  expect caller.events_of("cancel t1") == ["cancelled 1.1 h2 t1 moved=60"]
+  expect caller.wait(99ms).is_empty()
+  expect caller.wait(1ms) == ["completed 1.1 h2 t3 moved=300"]
+  expect caller.send("cancel t{each(0..=4)}") == ["err gone"]
+}
+
+test "cancelling a paused transfer leaves the next one paused" {
+  var caller = with_peripherals()
+  caller.set_up(["transfer h2 300", "transfer h2 300"])
+  _ = caller.wait(10ms)
+  caller.set_up([each("sleep 1.1", "suspend h1")])
+  expect caller.events_of("cancel t1") == ["cancelled 1.1 h2 t1 moved=30"]
+  expect caller.wait(1h).is_empty()
+  expect caller.send("transfers") == ["transfer t2 1.1 h2 state=paused moved=0/300", "ok"]
+}
