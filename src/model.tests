@@ -26,6 +26,8 @@ data Session {
   is_asleep: Bool = false,
 }
 
+data Job { id: Int, port: Text, bytes: Int, bits_sent: Int = 0 }
+
 pub data Refused { reason: Text }
 
 pub type PlainRig {
@@ -33,6 +35,8 @@ pub type PlainRig {
   pub events: List<Text> = [],
   sockets: Map<Text, Socket>,
   handles: Int = 0,
+  jobs: List<Job> = [],  // the transfers that haven't ended, oldest first
+  pub readonly last_job: Int = 0,
   now_ms: Int = 0,
 }
 
@@ -74,6 +78,7 @@ fn PlainRig.update(edit self) {
       @sockets[port].session = Session { handle: @handles }
       @note("appeared", port, "connection", @handles)
     } else if not is_there and socket.session is some(session) {
+      @end_jobs("aborted", port)
       @sockets[port].session = none
       @note("vanished", port, "connection", session.handle)
     }
@@ -104,6 +109,12 @@ pub fn PlainRig.bounce(edit self, port: Str, count: Int, gap_ms: Int) {
 
 pub fn PlainRig.tick(edit self) {
   @now_ms += 1
+  for at in 0..@jobs.size {
+    if @state(@jobs[at]) == "moving" { @jobs[at].bits_sent += @bandwidth(@jobs[at].port) }
+  }
+
+  for job in @jobs.filter(job => job.bits_sent >= 8 * job.bytes) { @end_job("completed", job) }
+
   for port in @ports() {
     if @sockets[port].edges.first() == @now_ms {
       _ = @sockets[port].edges.remove(0)
@@ -148,9 +159,12 @@ pub fn PlainRig.at_bench(edit self, action: BenchAction, port: Str) {
   @update()
 }
 
+fn PlainRig.port_of(self, handle: Int) -> Text {
+  @ports().first_where(port => @handle_at(port) == handle) else fail Refused { reason: "gone" }
+}
+
 pub fn PlainRig.as_driver(edit self, action: DriverAction, handle: Int) {
-  port = copy (@ports().first_where(port => @handle_at(port) == handle)
-    else fail Refused { reason: "gone" })
+  port = @port_of(handle)
   session = copy @session(port)
   if @is_under_suspended_hub(port) { fail Refused { reason: "suspended" } }
   if action is :configure | :unconfigure | :ping {
@@ -160,7 +174,10 @@ pub fn PlainRig.as_driver(edit self, action: DriverAction, handle: Int) {
 
   match action {
     :configure => @configure(port)
-    :unconfigure => @session(port).is_configured = false
+    :unconfigure => {
+      @end_jobs("cancelled", port)
+      @session(port).is_configured = false
+    }
     :suspend => @set_suspended(port, true)
     :resume => {
       @set_suspended(port, false)
@@ -184,6 +201,53 @@ fn PlainRig.configure(edit self, port: Str) {
       }
     }
   }
+}
+
+pub fn PlainRig.transfer(edit self, handle: Int, bytes: Int) {
+  @as_driver(:ping, handle)
+  port = @port_of(handle)
+  if @sockets[port].gadget?.budget is not none { fail Refused { reason: "no-peripheral" } }
+  if not @session(port).is_configured { fail Refused { reason: "unconfigured" } }
+  if @bandwidth(port) == 0 { fail Refused { reason: "no-bandwidth" } }
+  if @jobs.count(job => job.port == port) == 8 { fail Refused { reason: "queue-full" } }
+
+  @last_job += 1
+  @jobs.push(Job { id: @last_job, port, bytes })
+}
+
+pub fn PlainRig.cancel(edit self, id: Int) {
+  job = copy (@jobs.first_where(job => job.id == id) else fail Refused { reason: "gone" })
+  @end_job("cancelled", job)
+}
+
+fn PlainRig.end_jobs(edit self, how: Str, port: Str) {
+  for job in @jobs.filter(job => job.port == port) { @end_job(how, job) }
+}
+
+fn PlainRig.end_job(edit self, how: Str, job: Job) {
+  moved = if how == "completed" { job.bytes } else { job.bits_sent / 8 }
+  @events.push("{how} {@owner(job)} t{job.id} moved={moved}")
+  @sockets[job.port].flags["transfer"] = @turn
+  @jobs.retain(other => other.id != job.id)
+}
+
+fn PlainRig.owner(self, job: Job) -> Text {
+  "{job.port} h{@handle_at(job.port) else panic("a transfer outlived its device")}"
+}
+
+fn PlainRig.bandwidth(self, port: Str) -> Int { @sockets[port].gadget?.needs.bandwidth else 0 }
+
+fn PlainRig.state(self, job: Job) -> Literal {
+  if @jobs.any(other => other.port == job.port and other.id < job.id) { return "waiting" }
+  session = @sockets[job.port].session
+  is_stopped = session?.is_asleep == true or session?.is_suspended == true
+  if is_stopped or @is_under_suspended_hub(job.port) { "paused" } else { "moving" }
+}
+
+pub fn PlainRig.transfer_lines(self) -> List<Text> {
+  @jobs.map(
+    job => "transfer t{job.id} {@owner(job)} state={@state(job)} moved={job.bits_sent / 8}/{job.bytes}"
+  )
 }
 
 fn PlainRig.session(edit self, port: Str) -> edit Session {
@@ -242,7 +306,9 @@ pub fn PlainRig.budget_lines(self) -> List<Text> {
 // particular order.
 pub fn PlainRig.port_line(self, port: Str, stamp: Int) -> Text {
   socket = @sockets[port]
-  flags = ["connection", "overcurrent", "suspend", "sleep"].filter(flag => socket.flags.has(flag))
+  flags = ["connection", "overcurrent", "suspend", "sleep", "transfer"].filter(
+    flag => socket.flags.has(flag)
+  )
   var line = "port {port} stamp=s{stamp}"
   line.add(" flags={if flags.is_empty() { "none" } else { flags.join(",") }}")
   line.add(" switch={socket.switch.name} short={say(socket.has_short)}")

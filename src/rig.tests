@@ -12,7 +12,7 @@ data Pair {
   stamps: Map<Text, Int> = Map(),  // the latest of those at each port
 }
 
-const flag_names: List<Text> = ["connection", "overcurrent", "suspend", "sleep"]
+const flag_names: List<Text> = ["connection", "overcurrent", "suspend", "sleep", "transfer"]
 
 fn Pair.send(edit self, line: Str, mirror: fn(edit PlainRig) fails Refused) {
   mirror(edit @plain) catch refused {
@@ -24,7 +24,14 @@ fn Pair.send(edit self, line: Str, mirror: fn(edit PlainRig) fails Refused) {
 }
 
 fn Pair.compare_events(edit self, events: [Text]) {
-  expect events.sorted() == replace(edit @plain.events, []).sorted()
+  expected = replace(edit @plain.events, [])
+  expect events.sorted() == expected.sorted()
+
+  // The plain rig has the completions in order, and each device's own events.
+  for word in events.filter_map(event => event.words().get(2)) + ["completed"] {
+    expect events.filter(event => event.words().has(word))
+      == expected.filter(event => event.words().has(word))
+  }
 
   // Nothing is heard of a hub's children once it has vanished.
   for at, event in events {
@@ -47,6 +54,7 @@ fn Pair.compare_state(edit self) {
   expect @real.send("poll") == lines + ["ok"]
   expect @real.send("changes") == lines.filter(line => not line.contains("flags=none")) + ["ok"]
   expect @real.send("budgets") == @plain.budget_lines() + ["ok"]
+  expect @real.send("transfers") == @plain.transfer_lines() + ["ok"]
 }
 
 fn draw_cost(edit rng: random.Rng, unit: Int) -> Cost {
@@ -66,13 +74,23 @@ fn Pair.plug(edit self, port: Str, edit rng: random.Rng) {
   @send(line, plain => plain.plug(port, gadget))
 }
 
+fn Pair.transfer(edit self, handle: Int, bytes: Int) {
+  reply = @real.send("transfer h{handle} {bytes}")
+  @plain.transfer(handle, bytes) catch refused {
+    expect reply == ["err {refused.reason}"]
+    return
+  }
+
+  expect reply == ["queued t{@plain.last_job}", "ok"]
+}
+
 // Building up is likelier than tearing down, so that the trees get deep.
 fn Pair.take_turn(edit self, edit rng: random.Rng) {
   @plain.turn += 1
   ports = @plain.ports() + ["1.2"]
   port = ports[rng.below(ports.size)]
   handle = (@plain.handle_at(port) else rng.below(20))
-  match rng.below(24) {
+  match rng.below(32) {
     0..=4 => @plug(port, edit rng)
     5..=10 => @send("configure h{handle}", plain => plain.as_driver(:configure, handle))
     11..=13 => {
@@ -96,6 +114,15 @@ fn Pair.take_turn(edit self, edit rng: random.Rng) {
       for _ in 0..ms { @plain.tick() }
       @compare_events(@real.wait(Duration.from_ms(ms)))
     }
+    22..=28 => {
+      for _ in 0..=rng.below(4) {
+        @transfer(handle, 1 + rng.below(if rng.below(4) == 0 { 5000 } else { 100 }))
+      }
+    }
+    29 => {
+      id = max(@plain.last_job + 1 - rng.below(8), 0)
+      @send("cancel t{id}", plain => plain.cancel(id))
+    }
     else => @poll_or_clear(port, edit rng)
   }
 }
@@ -113,7 +140,7 @@ fn Pair.poll_or_clear(edit self, port: Str, edit rng: random.Rng) {
 test "the rig agrees with the plain one" {
   set_time_limit(120s)
   var rng = random.new(each(0..60)), pair = Pair {}
-  for _ in 0..400 {
+  for _ in 0..540 {
     pair.take_turn(edit rng)
     pair.compare_state()
   }
