@@ -6,6 +6,7 @@ import net
 import tasks
 import server/listener
 import ./hardware { Amount, Amounts, Hub, PortNumber }
+import ./live
 import ./rig { SharedRig }
 import ./talk
 import ./tokens
@@ -30,6 +31,7 @@ fn main() {
       port => Console.line("listening on {address.line_with_port(port)}"),
       connection => talk.handle_connection(edit connection, run),
       talk.send_goodbye,
+      background: live.keep_time,
     )
     if not has_listened { tasks.quit(1) }
   }

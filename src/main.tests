@@ -165,3 +165,136 @@ test "a shutdown doesn't wait for an idle caller" with scenarios {
     expect checkpoint().at - since.at < 1000
   })
 }
+
+test "a transfer's ID from before a restart doesn't name a new one" with scenarios {
+  with_server(() => {
+    old_id = start_transfer(plug_configured("1"), 5000)
+    kill()
+    close("bench")
+    start([])
+
+    new_id = start_transfer(plug_configured("1"), 5000)
+    expect send("bench", "cancel {old_id}") == ["err gone"]
+    expect send("bench", "cancel {new_id}").last() == "ok"
+  })
+}
+
+// Returns the handle of a peripheral that moves a byte each millisecond.
+fn plug_configured(port: Str) -> Text {
+  handle = plug("{port} peripheral bandwidth=8")
+  expect send("bench", "configure {handle}") == ["ok"]
+  handle
+}
+
+fn start_transfer(handle: Str, bytes: Int) -> Text {
+  send("bench", "transfer {handle} {bytes}")[0].trim_prefix("queued ")
+}
+
+fn stamp_at(port: Str) -> Text { field(port, "stamp") else panic("a port has a stamp") }
+
+// Returns what happened in each of a reply's events, and its other lines whole.
+fn gist(reply: [Text]) -> List<Text> {
+  reply.map(line => if line.starts_with("event ") { "{line.words().list()[2]}" } else { line })
+}
+
+// Returns the lines that come within `timeout`, without sending anything.
+fn receive(connection: Str, timeout: Duration) -> List<Text> {
+  write_bytes(connection, "", timeout).bytes().utf8_lossy().lines().map(line => "{line}")
+}
+
+test "a transfer ends once, though cancels race with an unplug" with scenarios {
+  with_server(() => {
+    id = start_transfer(plug_configured("1"), 1_000_000)
+    lines: List<Text> = ["cancel {id}", "cancel {id}", "unplug 1"]
+    replies = simulate(only: [], () => tasks.map_index(3, i => send("{i}", lines[i])))
+    expect replies.count(reply => reply[0].contains(id)) == 1
+    expect send("a", "events").count(line => line.contains(id)) == 1
+    expect send("a", "transfers") == ["ok"]
+  })
+}
+
+test "an event answers every waiting caller, and a change with no event answers none"
+    with scenarios {
+  with_server(() => {
+    handle = plug("1 peripheral")
+    seen = stamp_at("1")
+    for name in ["a", "b", "c"] { expect send(name, "wait {seen} 60000").is_empty() }
+
+    expect send("bench", "configure {handle}\nplug 1 peripheral") == ["ok", "err occupied"]
+    expect receive("a", 1s).is_empty()
+
+    unplugged = send("bench", "unplug 1")
+    for name in ["a", "b", "c"] { expect receive(name, 1ms) == unplugged }
+  })
+}
+
+test "a wait that races with an event never misses it" with scenarios {
+  with_server(() => {
+    waiting = "wait {stamp_at("1")} 60000"
+    lines: List<Text> = [waiting, "plug 1 peripheral", waiting]
+    replies = simulate(only: [], () => tasks.map_index(3, i => send("{i}", lines[i])))
+    expect replies.all(reply => gist(reply) == ["plugged", "appeared", "ok"])
+  })
+}
+
+test "a waiting caller hears on time of a transfer that began during its wait" with scenarios {
+  with_server(() => {
+    _ = start_transfer(plug_configured("1"), 50_000)
+    handle = plug_configured("2")
+    expect send("a", "wait {stamp_at("2")} 60000").is_empty()
+
+    since = checkpoint()
+    _ = start_transfer(handle, 700)
+    expect gist(receive("a", 5s)) == ["completed", "ok"]
+
+    // A scene takes this much longer over any reply, even a poll's.
+    expect 151 <= checkpoint().at - since.at - 700 <= 152
+  })
+}
+
+test "a wait holds back the replies to later lines, and not to earlier ones" with scenarios {
+  with_server(() => {
+    expect send("a", "poll 4\nwait {stamp_at("1")} 5000\nunplug 1") == ["err no-such-port"]
+    expect send("a", "poll 4").is_empty()
+    expect receive("a", 5s) == ["ok", "err empty", "err no-such-port"]
+  })
+}
+
+test "a wait of 0 ms answers at once" with scenarios {
+  with_server(() => {
+    seen = stamp_at("1")
+    since = checkpoint()
+    expect send("a", "wait {seen} 0") == ["ok"]
+    expect 151 <= checkpoint().at - since.at <= 152
+
+    plugged = send("bench", "plug 1 peripheral")
+    expect send("a", "wait {seen} 0") == plugged
+  })
+}
+
+test "a waiting caller's minute of silence starts at the reply" with scenarios {
+  with_server(() => {
+    seen = stamp_at("1")
+    wait(50s)
+    expect send("driver", "wait {seen} 60000").is_empty()
+    expect receive("driver", 60s) == ["ok"]
+    expect not write_bytes("driver", "", 58s).is_closed()
+    expect write_bytes("driver", "", 4s).is_closed()
+  })
+}
+
+test "a shutdown doesn't wait for a waiting caller" with scenarios {
+  behind = each("", "poll", "poll 4\n")
+  later = each("", "poll 4\n")
+  with_server(() => {
+    expect write_bytes("a", "wait {stamp_at("1")} 60000\n{behind}", 1s).bytes().is_empty()
+    expect write_bytes("a", later, 1s).bytes().is_empty()
+    since = checkpoint()
+    send_sigterm()
+    expect since.exit_codes() == [0]
+    expect checkpoint().at - since.at < 1000
+
+    last = write_bytes("a", "", 1s)
+    expect last.is_closed() and last.bytes().is_empty()
+  })
+}

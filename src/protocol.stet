@@ -8,7 +8,9 @@ import ./refusal { Refusal }
 import ./tokens { Run }
 import ./transfers { ByteCount, TransferId }
 
-pub type Request = change(Change) | query(Query)
+type WaitMs = Int where 0 <= it <= 60_000
+
+pub type Request = change(Change) | query(Query) | wait(seen: Stamp, timeout: Duration)
 
 pub type Change =
   | plug(PortPath, Model)
@@ -88,6 +90,11 @@ pub fn parse(line: [u8], run: Run) -> Request {
     "events" if arguments.is_empty() => :query(:events(none))
     "events" => :query(:events(run.parse_stamp(only(arguments))))
     "ping" => :query(:ping(run.parse_handle(only(arguments))))
+    "wait" => {
+      [stamp, timeout] = arguments else fail Refusal.bad_arguments
+      ms = WaitMs.of(parse_number(timeout)) else fail Refusal.bad_arguments
+      :wait(run.parse_stamp(stamp), Duration.from_ms(ms))
+    }
     else => fail Refusal.unknown_command
   }
 }

@@ -16,6 +16,7 @@ test "the largest numbers that README.md allows are accepted" {
     == :change(:plug([16], Model { needs: most, hub: Hub { ports: 16, budget: most } }))
   expect parse("bounce 1 50 60000", run) == :change(:bounce([1], 50, 60_000))
   expect parse("transfer h1-5e1f09c2 1000000000", run) == :change(:transfer(1, 1_000_000_000))
+  expect parse("wait s1-5e1f09c2 60000", run) == :wait(1, 60s)
 }
 
 test "a word too many is refused" {
@@ -29,6 +30,7 @@ test "a word too many is refused" {
     "events s1-5e1f09c2",
     "transfer h1-5e1f09c2 1",
     "cancel t1-5e1f09c2",
+    "wait s1-5e1f09c2 0",
     each("changes", "budgets", "transfers"),
   )
   expect parse(line, run) succeeds
@@ -63,6 +65,8 @@ test "a command with the wrong arguments is refused" {
     "bounce 1 3 60001",
     "unplug",
     "events 7",
+    "wait s1-5e1f09c2 {each("", "-1", "5s", "60001")}",
+    "wait s1-00000000 60001",
     "transfer h1-5e1f09c2 {each("", "0", "-1", "1.5", "1000000001", "99999999999999999999")}",
     "transfer h1-00000000 0",
     "transfer t1-5e1f09c2 1",

@@ -4,7 +4,8 @@ import shared_state
 import tasks
 import server/listener
 import ./commands
-import ./protocol { Request }
+import ./live
+import ./protocol { Query, Request }
 import ./refusal { Refusal }
 import ./rig { SharedRig }
 import ./tokens { Run }
@@ -34,38 +35,27 @@ pub fn handle_connection(edit connection: listener.Connection, run: Run) {
 }
 
 fn respond(edit connection: listener.Connection, request: Request, run: Run) -> Text {
-  if request is :query(:poll_all | :changes | :events(_) | :transfers) {
-    connection.reserve_memory(listing_memory)
-  }
-
-  now = catch_up()
   match request {
-    :change(change) => {
-      shared_state.change(SharedRig, (rig, _) => {
-        rig.catch_up(now)  // Nothing is due, so this only moves the clock.
-        commands.apply(edit rig, change, run)
-      })
-    }
+    :change(change) => live.apply(change, run)
     :query(query) => {
-      // No other query shows the time that has passed since the last event.
-      if query is :transfers {
-        shared_state.change(SharedRig, (rig, _) => rig.catch_up(now))
+      if query is :poll_all | :changes | :events(_) | :transfers {
+        connection.reserve_memory(listing_memory)
       }
 
-      shared_state.read(SharedRig, rig => commands.answer(rig, query, run))
+      now = live.catch_up()
+      if query is :transfers { live.advance(now) }  // It alone shows the time between events.
+      answer(query, run)
+    }
+    :wait(seen, timeout) => {
+      live.wait_for_event(edit connection, seen, timeout)
+      connection.reserve_memory(listing_memory)
+      answer(:events(seen), run)
     }
   }
 }
 
-// Plays out the completions and bounces that are due, and returns the time up to which it has.
-// Nobody can see the rig between requests, so doing this ahead of each one is as good as a timer.
-fn catch_up() -> MonotonicTime {
-  loop {
-    now = Clock.monotonic()
-    if not shared_state.read(SharedRig, rig => rig.is_behind(now)) { return now }
-    shared_state.change(SharedRig, (rig, _) => rig.catch_up(now))
-    if not tasks.yield_now() { fail listener.EndReason.aborted }
-  }
+fn answer(query: Query, run: Run) -> Text {
+  shared_state.read(SharedRig, rig => commands.answer(rig, query, run))
 }
 
 // The listener calls this whenever a connection ends, unless handle_connection returned normally.

@@ -56,6 +56,7 @@ fn Caller.carry_out(edit self, line: Str) -> Text {
   match protocol.parse(line, run) {
     :change(change) => commands.apply(edit @rig, change, run)
     :query(query) => commands.answer(@rig, query, run)
+    :wait(_, _) => panic("only a server can wait")
   }
 }
 

@@ -1,0 +1,98 @@
+// Runs the shared rig in real time, and wakes the tasks that are waiting on it.
+import net
+import shared_state { Tx }
+import tasks
+import server/listener
+import ./commands
+import ./journal { Stamp }
+import ./protocol { Change }
+import ./rig { Rig, SharedRig }
+import ./tokens { Run }
+
+const event_added = tasks.Notify.new()
+const change_applied = tasks.Notify.new()
+
+pub fn apply(change: Change, run: Run) -> Text {
+  now = catch_up()
+  shared_state.change(SharedRig, (rig, tx) => {
+    before = rig.journal.last_stamp
+    rig.catch_up(now)  // Nothing is due, so this only moves the clock.
+    reply = commands.apply(edit rig, change, run)
+    if rig.journal.last_stamp > before { tx.wake_all(event_added) }
+    tx.wake_all(change_applied)
+    reply
+  })
+}
+
+// Moves the rig's clock toward `now`, by one batch.
+pub fn advance(now: MonotonicTime) {
+  shared_state.change(SharedRig, (rig, tx) => {
+    before = rig.journal.last_stamp
+    rig.catch_up(now)
+    if rig.journal.last_stamp > before { tx.wake_all(event_added) }
+  })
+}
+
+// Plays out the completions and bounces that are due, and returns the time up to which it has.
+pub fn catch_up() -> MonotonicTime {
+  loop {
+    now = Clock.monotonic()
+    if is_behind(now) { advance(now) }
+    if not is_behind(now) { return now }
+    if not tasks.yield_now() { fail listener.EndReason.aborted }
+  }
+}
+
+fn is_behind(now: MonotonicTime) -> Bool { shared_state.read(SharedRig, rig => rig.is_behind(now)) }
+
+fn next_due() -> MonotonicTime { shared_state.read(SharedRig, rig => rig.next_due()) }
+
+// Plays out each completion and bounce as it falls due, until it's canceled. Only waiting callers
+// need this, since each request catches up for itself.
+pub fn keep_time() {
+  while tasks.yield_now() {
+    due = next_due()
+    now = Clock.monotonic()
+    if due <= now {
+      advance(now)
+    } else {
+      _ = change_applied.wait_until(due - now, () => next_due() < due)
+    }
+  }
+}
+
+// Waits for as long as `seen` is the latest stamp, until the timeout. A shutdown cancels the wait,
+// which ends the connection.
+pub fn wait_for_event(edit connection: listener.Connection, seen: Stamp, timeout: Duration) {
+  deadline = Clock.monotonic() + timeout
+  _ = catch_up()
+  if not is_latest(seen) { return }
+
+  // The replies so far are complete, so a shutdown needn't reset the connection.
+  connection.flush()
+  connection.mark_idle()
+  tasks.cancel_when(
+    () => hold(edit connection, seen, deadline),
+    () => { _ = net.Signal.wait_for_term() },
+  )
+}
+
+fn hold(edit connection: listener.Connection, seen: Stamp, deadline: MonotonicTime) {
+  loop {
+    match connection.wait_for(
+      event_added,
+      deadline - Clock.monotonic(),
+      () => not is_latest(seen),
+    ) {
+      :condition_met => return  // Catching up first could make the reply late.
+      :timed_out => break
+      :peer_closed => {}  // The caller has stopped sending, but may still be reading.
+    }
+  }
+
+  _ = catch_up()  // An event may be due just at the deadline.
+}
+
+fn is_latest(stamp: Stamp) -> Bool {
+  shared_state.read(SharedRig, rig => rig.journal.last_stamp == stamp)
+}
