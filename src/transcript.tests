@@ -60,6 +60,6 @@ fn Caller.carry_out(edit self, line: Str) -> Text {
   }
 }
 
-fn is_token(word: Str) -> Bool {
+pub fn is_token(word: Str) -> Bool {
   word.size > 1 and word[0] is 'h' | 's' | 't' and word[1].is_digit()
 }
