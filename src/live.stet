@@ -56,10 +56,14 @@ pub fn keep_time() {
     if due <= now {
       advance(now)
     } else {
-      _ = change_applied.wait_until(due - now, () => next_due() < due)
+      _ = change_applied.wait_until(most_of(due - now), () => next_due() < due)
     }
   }
 }
+
+// Linux may let a sleep run over by a thousandth of its length or more, which is 60 ms in a minute.
+// So a long one stops a little short, and is followed by another.
+fn most_of(time: Duration) -> Duration { time - time / 100 }
 
 // Waits for as long as `seen` is the latest stamp, until the timeout. A shutdown cancels the wait,
 // which ends the connection.
@@ -79,13 +83,10 @@ pub fn wait_for_event(edit connection: listener.Connection, seen: Stamp, timeout
 
 fn hold(edit connection: listener.Connection, seen: Stamp, deadline: MonotonicTime) {
   loop {
-    match connection.wait_for(
-      event_added,
-      deadline - Clock.monotonic(),
-      () => not is_latest(seen),
-    ) {
+    timeout = most_of(deadline - Clock.monotonic())
+    match connection.wait_for(event_added, timeout, () => not is_latest(seen)) {
       :condition_met => return  // Catching up first could make the reply late.
-      :timed_out => break
+      :timed_out => if Clock.monotonic() >= deadline { break }
       :peer_closed => {}  // The caller has stopped sending, but may still be reading.
     }
   }
