@@ -77,6 +77,66 @@ fn try_full_rig(edit connection: listener.Connection) {
   _ = demand(edit connection, "poll", 16)
 }
 
+// Fills the rig with as many peripherals as one branch can have, below 64 hubs. Returns the
+// handles, with the hubs' first.
+fn plug_peripherals(edit connection: listener.Connection) -> List<Text> {
+  var ports: List<Text> = ["1"], handles = List<Text>()
+  for at in 0..max_devices {
+    for number in 1..=16 { ports.push("{ports[at]}.{number}") }
+
+    model = if at < 64 { hub } else { "peripheral bandwidth=1" }
+    handles.push(word(demand(edit connection, "plug {ports[at]} {model}", 2)[1], 4))
+    _ = demand(edit connection, "configure {handles[at]}", 0)
+  }
+
+  handles
+}
+
+fn queue_on_each(edit connection: listener.Connection, handles: [Text], bytes: Int) -> List<Text> {
+  handles.map(handle => word(demand(edit connection, "transfer {handle} {bytes}", 1)[0], 1))
+}
+
+fn try_most_transfers(edit connection: listener.Connection) {
+  handles = plug_peripherals(edit connection)
+  peripherals = handles[64..]
+
+  // Each peripheral has seven short transfers behind a long one.
+  long_ids = queue_on_each(edit connection, peripherals, 1_000_000_000)
+  for _ in 0..7 { _ = queue_on_each(edit connection, peripherals, 1) }
+  _ = demand(edit connection, "transfers", 8 * peripherals.size)
+
+  // The short ones start together when the top hub resumes.
+  first_stamp = word(demand(edit connection, "suspend {handles[0]}", 1)[0], 1)
+  for id in long_ids { _ = demand(edit connection, "cancel {id}", 1) }
+
+  var stamp = word(demand(edit connection, "resume {handles[0]}", 1)[0], 1), completed = Set<Text>()
+  while completed.size < 7 * peripherals.size {
+    reply = send(edit connection, "wait {stamp} 20000")
+    if reply.size < 2 {
+      panic("a wait gave {reply} after {completed.size} completions")
+    }
+
+    for event in reply[..reply.size - 1] {
+      if word(event, 2) != "completed" or not completed.add(word(event, 5)) {
+        panic("a wait gave `{event}`")
+      }
+
+      stamp = word(event, 1)
+    }
+  }
+
+  // No change has more events than this unplug.
+  for _ in 0..8 {
+    _ = queue_on_each(edit connection, peripherals, 1_000_000_000)
+  }
+
+  _ = demand(edit connection, "unplug 1", 8 * peripherals.size + max_devices + 1)
+  _ = demand(edit connection, "transfers", 0)
+  if send(edit connection, "wait {first_stamp} 60000") != ["err events-lost"] {
+    panic("no events were lost")
+  }
+}
+
 fn main() {
   program = Env.get("PROGRAM") else panic("PROGRAM isn't set")
   port = settings.port("PORT") else panic("PORT isn't set")
@@ -88,5 +148,6 @@ fn main() {
   socket = net.connect("127.0.0.1", port)
   var connection = listener.wrap_outgoing(socket.id(), 30s)
   try_full_rig(edit connection)
+  try_most_transfers(edit connection)
   _ = exec.stop(server, :term, 10s)
 }
