@@ -185,6 +185,17 @@ pub spec fn Journal.follows(self, earlier: Journal) -> Bool {
   earlier.history.is_prefix_of(@history) and every port: PortPath { @follows_at(earlier, port) }
 }
 
+// Only transfers have ended since `earlier`.
+pub spec fn Journal.adds_endings_to(self, earlier: Journal) -> Bool {
+  @follows(earlier)
+    and every port: PortPath {
+      handle_heard(@history, port) == handle_heard(earlier.history, port)
+    }
+    and every event in @history {
+      event.happening.flag is :transfer or earlier.history.has(event)
+    }
+}
+
 // Each of the port's flags is as it was or has been raised again, and so it is with its stamp. If
 // its device has changed, the connection flag shows that.
 pub spec fn Journal.follows_at(self, earlier: Journal, port: PortPath) -> Bool {

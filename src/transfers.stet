@@ -120,6 +120,8 @@ pub fn Transfers.update_pauses(edit self, top: PortPath, bus: Bus) {
 // Of the transfers that have moved all their bytes, this completes the one with the lowest ID.
 // Returns false if there's none.
 pub fn Transfers.complete_next(edit self, edit journal: Journal) -> Bool {
+  claim journal.adds_endings_to(old journal)
+
   path = @first_finished() else return false
   @end(path, 0, :completed, edit journal)
   true
@@ -138,6 +140,8 @@ fn Transfers.first_finished(self) -> PortPath? {
 }
 
 pub fn Transfers.cancel(edit self, id: TransferId, edit journal: Journal) {
+  claim journal.adds_endings_to(old journal)
+
   (path, at) = @find(id) else fail Refusal.gone
   @end(path, at, :cancelled, edit journal)
 }
@@ -153,11 +157,19 @@ fn Transfers.find(self, id: TransferId) -> (PortPath, Size)? {
 
 // Ends all the transfers of the device at `path`, oldest first.
 pub fn Transfers.end_all(edit self, path: PortPath, how: Happening, edit journal: Journal) {
+  proved require how.flag is :transfer
+  claim journal.adds_endings_to(old journal)
+  claim every port: PortPath { port == path or journal.is_same_at(old journal, port) }
+
   while @queues.has(path) { @end(path, 0, how, edit journal) }
 }
 
 // This is the only way out of a queue, so no transfer goes without its event.
 fn Transfers.end(edit self, path: PortPath, at: Size, how: Happening, edit journal: Journal) {
+  proved require how.flag is :transfer
+  claim journal.adds_endings_to(old journal)
+  claim every port: PortPath { port == path or journal.is_same_at(old journal, port) }
+
   edit queue = @queues[path]
   ending = Ending { id: queue.transfers[at].id, moved: queue.moved(at) }
   journal.record(path, how, queue.handle, ending)
