@@ -48,6 +48,8 @@ pub type Rig {
         or @journal.is_raised_since(old @journal.last_stamp, path, :connection)
     }
   }
+  // **Speed.** A command takes no time.
+  claim every method except [catch_up] { @transfers.now == old @transfers.now }
   // **Refusals.** A refused change leaves the rig as it was.
   claim every method {
     if fails { identical(self, old self) }
@@ -359,6 +361,8 @@ pub fn Rig.is_behind(self, now: MonotonicTime) -> Bool { @next_due() <= now }
 // Moves the rig's clock toward `now`, and plays out a batch of the completions and bounce edges on
 // the way. Call it for as long as `is_behind`. No time passes in any other method.
 pub fn Rig.catch_up(edit self, now: MonotonicTime) {
+  claim @transfers.now <= max(now, old @transfers.now)
+
   for _ in 0..steps_per_batch {
     @transfers.run_until(min(now, @bounces.next_edge()))
 

@@ -42,6 +42,30 @@ pub type Transfers {
   pub readonly last_id: TransferId = 0,
   queues: Map<PortPath, Queue> = Map(),
 }
+  claim every _, queue in @queues { queue.is_sound() }
+  // Each queue is in order of ID.
+  claim every _, queue in @queues {
+    every later, transfer in queue.transfers {
+      1 <= transfer.id <= @last_id
+        and every earlier in 0..later { queue.transfers[earlier].id < transfer.id }
+    }
+  }
+  // **Speed.** A transfer's running time starts at nothing when it becomes its device's oldest. It
+  // then keeps up with the clock, except that it stands still during a pause.
+  claim every method {
+    @now >= old @now and every port, queue in @queues {
+      if (old @queues).get(port) is some(was) and was.transfers[0].id == queue.transfers[0].id {
+        queue.running_time()
+          == was.running_time() + if was.is_paused { 0s } else { @now - old @now }
+      } else {
+        queue.running_time() == 0s
+      }
+    }
+  }
+
+spec fn Queue.is_sound(self) -> Bool {
+  1 <= @transfers.size <= 8 and 0s <= @time_left <= time_to_move(@transfers[0].bytes, @kbps)
+}
 
 pub fn Transfers.new() -> Transfers { Transfers {} }
 
@@ -71,20 +95,34 @@ fn Transfers.count_at(self, path: PortPath) -> Size { @queues.get(path)?.transfe
 
 // A kilobit a second is a bit a millisecond.
 fn time_to_move(bytes: ByteCount, kbps: Kbps) -> Duration {
+  claim result == Duration.from_ms(result.ms())
+  claim (result.ms() - 1) * kbps < 8 * bytes <= result.ms() * kbps
+
   Duration.from_ms((bytes * 8).ceil_div(kbps))
 }
 
+fn Queue.running_time(self) -> Duration { time_to_move(@transfers[0].bytes, @kbps) - @time_left }
+
 // Returns how many bytes the transfer at this place in the queue has moved.
 fn Queue.moved(self, at: Size) -> Int {
+  proved require @is_sound() and at < @transfers.size
+
+  // **Speed.** That's never more than it has, or than its running time allows.
+  claim 0 <= result <= @transfers[at].bytes
+  claim 8 * result <= if at == 0 { @running_time().ms() * @kbps } else { 0 }
+  claim (result == @transfers[at].bytes) == (at == 0 and @time_left == 0s)
+
   if at > 0 { return 0 }
 
   bytes = @transfers[0].bytes
   if @time_left == 0s { return bytes }
-  (time_to_move(bytes, @kbps) - @time_left).ms() * @kbps / 8
+  @running_time().ms() * @kbps / 8
 }
 
 // Returns when the next transfer will have moved all its bytes, or else the distant future.
 pub fn Transfers.next_completion(self) -> MonotonicTime {
+  claim every _, queue in @queues { queue.is_paused or result <= @now + queue.time_left }
+
   var next = MonotonicTime.distant_future()
   for _, queue in @queues {
     if not queue.is_paused { next = min(next, @now + queue.time_left) }
@@ -95,6 +133,8 @@ pub fn Transfers.next_completion(self) -> MonotonicTime {
 
 // Moves the clock on to `time`, or to the next completion if that's sooner.
 pub fn Transfers.run_until(edit self, time: MonotonicTime) {
+  claim @now <= max(time, old @now)
+
   until = min(time, @next_completion())
   if until <= @now { return }
 
@@ -161,7 +201,11 @@ pub fn Transfers.end_all(edit self, path: PortPath, how: Happening, edit journal
   claim journal.adds_endings_to(old journal)
   claim every port: PortPath { port == path or journal.is_same_at(old journal, port) }
 
-  while @queues.has(path) { @end(path, 0, how, edit journal) }
+  while @queues.has(path) {
+    invariant every port: PortPath { port == path or @queues.get(port) == (old @queues).get(port) }
+
+    @end(path, 0, how, edit journal)
+  }
 }
 
 // This is the only way out of a queue, so no transfer goes without its event.
@@ -195,6 +239,8 @@ pub fn Transfers.list(self) -> List<Progress> {
 }
 
 fn Queue.progress(self, path: PortPath, at: Size) -> Progress {
+  proved require @is_sound() and at < @transfers.size
+
   Transfer { id, bytes } = @transfers[at]
   state: State = if at > 0 { :waiting } else if @is_paused { :paused } else { :moving }
   Progress { id, path, handle: @handle, state, moved: @moved(at), bytes }
