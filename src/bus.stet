@@ -305,9 +305,23 @@ pub spec fn Bus.can_answer(self, device: Device) -> Bool {
   }
 }
 
-pub fn Bus.is_active(self, device: Device) -> Bool {
-  claim result == @can_answer(device)
+// The same, a port at a time.
+pub spec fn Bus.answers_at(self, port: PortPath) -> Bool {
+  @at(port)?.is_asleep == false and every above: PortPath {
+    if above.is_prefix_of(port) { @at(above)?.is_suspended != true }
+  }
+}
 
+pub proof fn answers_if_it_can(bus: Bus, device: Device) {
+  require bus.at(device.path) == device
+  claim bus.answers_at(device.path) == bus.can_answer(device)
+}
+
+pub fn Bus.is_active(self, device: Device) -> Bool {
+  proved require @at(device.path) == device
+  claim result == @answers_at(device.path)
+
+  proof answers_if_it_can(self, device)
   not device.is_asleep
     and not @devices.any(above => above.is_suspended and is_within(device.path, above.path))
 }
@@ -323,6 +337,8 @@ pub fn Bus.set_suspended(edit self, handle: Handle, is_suspended: Bool) -> Bool 
     @has_put(old self, Device { ..(old self).device(handle), is_suspended })
   }
 
+  claim if succeeds and not result { self == old self }
+
   at = @index_of(handle)
   replace(edit @devices[at].is_suspended, is_suspended) != is_suspended
 }
@@ -332,6 +348,8 @@ pub fn Bus.set_asleep(edit self, handle: Handle, is_asleep: Bool) -> Bool {
   claim if succeeds {
     @has_put(old self, Device { ..(old self).device(handle), is_asleep })
   }
+
+  claim if succeeds and not result { self == old self }
 
   at = @index_of(handle)
   replace(edit @devices[at].is_asleep, is_asleep) != is_asleep

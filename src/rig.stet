@@ -8,7 +8,9 @@ import ./journal { Flag, Journal, Stamp }
 import ./paths { PortPath }
 import ./refusal { Refusal }
 import ./transfers { ByteCount, TransferId, Transfers }
-import ./wiring { Port, Ports, is_port_of, is_settled, is_told, is_wired, plugged_at, settle }
+import ./wiring {
+  Port, Ports, are_carried, is_port_of, is_settled, is_told, is_wired, plugged_at, settle,
+}
 
 const max_devices = 1024
 const steps_per_batch = 200
@@ -48,6 +50,8 @@ pub type Rig {
         or @journal.is_raised_since(old @journal.last_stamp, path, :connection)
     }
   }
+  // **Transfers.**
+  claim are_carried(@transfers, @bus)
   // **Speed.** A command takes no time.
   claim every method except [catch_up] { @transfers.now == old @transfers.now }
   // **Refusals.** A refused change leaves the rig as it was.
@@ -138,6 +142,10 @@ pub fn Rig.unplug(edit self, path: PortPath) {
   wiring.disconnect(path, edit @bus, edit @transfers, edit @journal)
   wiring.remove_ports_below(path, edit @ports, edit @journal)
   @ports.at_to_edit(path).plugged = none
+  prove every port: PortPath { is_wired(port, @ports) } by {
+    wiring.stays_wired(port, path, old @ports, @ports)
+  }
+
   @bounces.stop_within(path)
   @journal.record(path, :unplugged)
 }
@@ -259,6 +267,7 @@ pub fn Rig.configure(edit self, handle: Handle) {
 
   device = @reach(handle)
   @bus.configure(handle)
+  proof wiring.carried_when_configured(@transfers, old @bus, @bus, device)
   hub_ports = wiring.ports_of(device.path, device.model.hub)
   prove every port in hub_ports { @ports.has(port) and paths.is_below(port, device.path) } by {
     prove is_port_of(port, device.path, device.model.hub)
@@ -274,6 +283,7 @@ pub fn Rig.configure(edit self, handle: Handle) {
 
   for at, port in hub_ports {
     invariant @bus.at(device.path)?.is_configured == true
+    invariant are_carried(@transfers, @bus)
     invariant every path: PortPath {
       (hub_ports[at..].has(path) and @bus.at(path)?.model == (old @bus).at(path)?.model)
         or is_settled(path, @ports, @bounces, @bus)
@@ -364,6 +374,19 @@ pub fn Rig.catch_up(edit self, now: MonotonicTime) {
   claim @transfers.now <= max(now, old @transfers.now)
 
   for _ in 0..steps_per_batch {
+    invariant every path: PortPath { is_settled(path, @ports, @bounces, @bus) }
+    invariant every path: PortPath {
+      @ports.has(path) == (old @ports).has(path)
+        and plugged_at(path, @ports) == plugged_at(path, old @ports)
+    }
+
+    invariant every path: PortPath {
+      if @bounces.is_bouncing(path) { (old @bounces).is_bouncing(path) }
+    }
+
+    invariant @bus.follows(old @bus) and @journal.follows(old @journal) and is_told(@bus, @journal)
+    invariant are_carried(@transfers, @bus)
+
     @transfers.run_until(min(now, @bounces.next_edge()))
 
     // At the same instant, completions go ahead of edges.
@@ -376,20 +399,24 @@ pub fn Rig.catch_up(edit self, now: MonotonicTime) {
 // ## Suspending and sleep
 
 fn Rig.set_suspended(edit self, device: Device, is_suspended: Bool) {
-  claim if (old @bus).at(device.path)?.handle == device.handle { succeeds }
+  proved require @bus.at(device.path)?.handle == device.handle
+  claim succeeds
   claim every port: PortPath { @bus.at(port)?.handle == (old @bus).at(port)?.handle }
 
   if @bus.set_suspended(device.handle, is_suspended) {
     @journal.record(device.path, if is_suspended { :suspended } else { :resumed }, device.handle)
     @transfers.update_pauses(device.path, @bus)
+    proof wiring.carried_when_updated(device.path, old @transfers, @transfers, old @bus, @bus)
   }
 }
 
 fn Rig.set_asleep(edit self, device: Device, is_asleep: Bool) {
-  claim if (old @bus).at(device.path)?.handle == device.handle { succeeds }
+  proved require @bus.at(device.path)?.handle == device.handle
+  claim succeeds
 
   if @bus.set_asleep(device.handle, is_asleep) {
     @journal.record(device.path, if is_asleep { :slept } else { :woke }, device.handle)
     @transfers.update_pauses(device.path, @bus)
+    proof wiring.carried_when_updated(device.path, old @transfers, @transfers, old @bus, @bus)
   }
 }

@@ -67,11 +67,49 @@ spec fn Queue.is_sound(self) -> Bool {
   1 <= @transfers.size <= 8 and 0s <= @time_left <= time_to_move(@transfers[0].bytes, @kbps)
 }
 
-pub fn Transfers.new() -> Transfers { Transfers {} }
+// The device that a port's transfers are for, as they see it.
+pub data Carrier { handle: Handle, kbps: Int, is_paused: Bool }
+
+// Returns none if the port has no transfers.
+pub spec fn Transfers.carrier(self, port: PortPath) -> Carrier? {
+  opaque
+  queue = @queues.get(port) else return none
+  Carrier { handle: queue.handle, kbps: queue.kbps, is_paused: queue.is_paused }
+}
+
+// Each port that still has transfers has the carrier that it had in `earlier`.
+pub spec fn Transfers.keeps_carriers(self, earlier: Transfers) -> Bool {
+  every port: PortPath {
+    @carrier(port) is none or @carrier(port) == earlier.carrier(port)
+  }
+}
+
+pub fn Transfers.new() -> Transfers {
+  claim every port: PortPath { result.carrier(port) is none }
+
+  Transfers {}
+}
 
 // ## Starting
 
 pub fn Transfers.start(edit self, device: Device, bytes: ByteCount) -> TransferId {
+  claim succeeds
+    == (device.model.hub is none
+      and device.is_configured
+      and device.model.needs.bandwidth > 0
+      and (old self).count_at(device.path) < 8)
+  claim if fails { identical(self, old self) }
+  claim every port: PortPath {
+    was = (old self).carrier(port)
+    is_first = succeeds and port == device.path and was is none
+    @carrier(port)
+      == if is_first {
+        Carrier { handle: device.handle, kbps: device.model.needs.bandwidth, is_paused: false }
+      } else {
+        was
+      }
+  }
+
   if device.model.hub is not none { fail Refusal.no_peripheral }
   if not device.is_configured { fail Refusal.unconfigured }
   kbps = Kbps.of(device.model.needs.bandwidth) else fail Refusal.no_bandwidth
@@ -133,7 +171,7 @@ pub fn Transfers.next_completion(self) -> MonotonicTime {
 
 // Moves the clock on to `time`, or to the next completion if that's sooner.
 pub fn Transfers.run_until(edit self, time: MonotonicTime) {
-  claim @now <= max(time, old @now)
+  claim @now <= max(time, old @now) and @keeps_carriers(old self)
 
   until = min(time, @next_completion())
   if until <= @now { return }
@@ -148,10 +186,46 @@ pub fn Transfers.run_until(edit self, time: MonotonicTime) {
 
 // Call this when the device at `top` has been suspended or resumed, or has slept or woken.
 pub fn Transfers.update_pauses(edit self, top: PortPath, bus: Bus) {
-  for device in bus.devices {
+  claim @has_updated_pauses(old self, top, bus)
+
+  for at, device in bus.devices {
+    invariant every port: PortPath {
+      is_done = top.is_prefix_of(port) and any done in 0..at { bus.devices[done].path == port }
+      @carrier(port)
+        == if is_done {
+          updated((old self).carrier(port), bus, port)
+        } else {
+          (old self).carrier(port)
+        }
+    }
+
     if paths.is_within(device.path, top) and edit @queues.get(device.path) is some(queue) {
       queue.is_paused = not bus.is_active(device)
     }
+  }
+}
+
+pub spec fn Transfers.has_updated_pauses(
+  self,
+  earlier: Transfers,
+  top: PortPath,
+  bus: Bus,
+) -> Bool {
+  every port: PortPath {
+    @carrier(port)
+      == if top.is_prefix_of(port) {
+        updated(earlier.carrier(port), bus, port)
+      } else {
+        earlier.carrier(port)
+      }
+  }
+}
+
+spec fn updated(carrier: Carrier?, bus: Bus, port: PortPath) -> Carrier? {
+  if carrier is some(was) and bus.at(port) is not none {
+    Carrier { ..was, is_paused: not bus.answers_at(port) }
+  } else {
+    carrier
   }
 }
 
@@ -160,7 +234,7 @@ pub fn Transfers.update_pauses(edit self, top: PortPath, bus: Bus) {
 // Of the transfers that have moved all their bytes, this completes the one with the lowest ID.
 // Returns false if there's none.
 pub fn Transfers.complete_next(edit self, edit journal: Journal) -> Bool {
-  claim journal.adds_endings_to(old journal)
+  claim journal.adds_endings_to(old journal) and @keeps_carriers(old self)
 
   path = @first_finished() else return false
   @end(path, 0, :completed, edit journal)
@@ -180,7 +254,7 @@ fn Transfers.first_finished(self) -> PortPath? {
 }
 
 pub fn Transfers.cancel(edit self, id: TransferId, edit journal: Journal) {
-  claim journal.adds_endings_to(old journal)
+  claim journal.adds_endings_to(old journal) and @keeps_carriers(old self)
 
   (path, at) = @find(id) else fail Refusal.gone
   @end(path, at, :cancelled, edit journal)
@@ -200,6 +274,7 @@ pub fn Transfers.end_all(edit self, path: PortPath, how: Happening, edit journal
   proved require how.flag is :transfer
   claim journal.adds_endings_to(old journal)
   claim every port: PortPath { port == path or journal.is_same_at(old journal, port) }
+  claim @keeps_carriers(old self) and @carrier(path) is none
 
   while @queues.has(path) {
     invariant every port: PortPath { port == path or @queues.get(port) == (old @queues).get(port) }
@@ -213,6 +288,7 @@ fn Transfers.end(edit self, path: PortPath, at: Size, how: Happening, edit journ
   proved require how.flag is :transfer
   claim journal.adds_endings_to(old journal)
   claim every port: PortPath { port == path or journal.is_same_at(old journal, port) }
+  claim @keeps_carriers(old self)
 
   edit queue = @queues[path]
   ending = Ending { id: queue.transfers[at].id, moved: queue.moved(at) }

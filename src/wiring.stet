@@ -51,6 +51,24 @@ pub spec fn is_told(bus: Bus, journal: Journal) -> Bool {
     }
 }
 
+// Only a configured peripheral on the bus has transfers. They run at its reserved bandwidth, and
+// are paused just when it's asleep or in a suspended branch.
+pub spec fn is_carried(path: PortPath, transfers: Transfers, bus: Bus) -> Bool {
+  opaque
+  carrier = transfers.carrier(path) else return true
+  bus.at(path) is some(device)
+    and device.handle == carrier.handle
+    and device.is_configured
+    and device.model.hub is none
+    and carrier.kbps == device.model.needs.bandwidth
+    and carrier.is_paused == not bus.answers_at(path)
+}
+
+pub spec fn are_carried(transfers: Transfers, bus: Bus) -> Bool {
+  opaque
+  every path: PortPath { is_carried(path, transfers, bus) }
+}
+
 pub spec fn plugged_at(path: PortPath, ports: Ports) -> Model? { ports.get(path)?.plugged }
 
 // ## The ports
@@ -122,6 +140,7 @@ pub fn settle(
   edit transfers: Transfers,
   edit journal: Journal,
 ) {
+  proved require are_carried(transfers, bus)
   proved require ports.has(path) and path.size > 0 and is_told(bus, journal)
   proved require if bus.at(path) is some(device) { plugged_at(path, ports) == device.model }
   claim every port: PortPath {
@@ -140,6 +159,7 @@ pub fn settle(
   }
 
   claim bus.follows(old bus) and journal.follows(old journal) and is_told(bus, journal)
+  claim are_carried(transfers, bus)
 
   if has_power(path, ports, bus) and ports.at(path).is_shorted {
     ports.at_to_edit(path).is_switched_on = false
@@ -156,6 +176,7 @@ pub fn settle(
 }
 
 pub fn disconnect(path: PortPath, edit bus: Bus, edit transfers: Transfers, edit journal: Journal) {
+  proved require are_carried(transfers, bus)
   proved require is_told(bus, journal)
   claim every port: PortPath {
     bus.at(port) == if path.is_prefix_of(port) { none } else { (old bus).at(port) }
@@ -163,21 +184,32 @@ pub fn disconnect(path: PortPath, edit bus: Bus, edit transfers: Transfers, edit
 
   claim bus.devices == (old bus.devices).filter(device => not path.is_prefix_of(device.path))
   claim bus.follows(old bus) and journal.follows(old journal) and is_told(bus, journal)
+  claim are_carried(transfers, bus)
 
   claim every port: PortPath {
     path.is_prefix_of(port) or journal.is_same_at(old journal, port)
   }
 
   vanished = bus.disconnect(path)
+  prove every device in vanished { bus.is_retired(device.handle) }
   for at, device in vanished {
     invariant every port: PortPath {
       is_done = any done in 0..at { vanished[done].path == port }
       handle_heard(journal.history, port) == if is_done { none } else { (old bus).at(port)?.handle }
     }
 
+    invariant every event in journal.history {
+      if event.happening is :vanished { event.handle is some(handle) and bus.is_retired(handle) }
+    }
+
+    invariant journal.follows(old journal) and transfers.keeps_carriers(old transfers)
+    invariant every done in 0..at { transfers.carrier(vanished[done].path) is none }
+
     transfers.end_all(device.path, :aborted, edit journal)
     journal.record(device.path, :vanished, device.handle)
   }
+
+  proof carried_outside(path, old transfers, transfers, old bus, bus)
 }
 
 // Disconnects a hub's ports in turn.
@@ -187,6 +219,7 @@ pub fn disconnect_below(
   edit transfers: Transfers,
   edit journal: Journal,
 ) {
+  proved require are_carried(transfers, bus)
   proved require is_told(bus, journal) and every port: PortPath {
     if bus.at(port) is not none and hub_of(port) == hub.path {
       is_port_of(port, hub.path, hub.model.hub)
@@ -198,6 +231,7 @@ pub fn disconnect_below(
   }
 
   claim bus.follows(old bus) and journal.follows(old journal) and is_told(bus, journal)
+  claim are_carried(transfers, bus)
 
   // Each device below the hub is reached through one of its ports.
   prove every port: PortPath {
@@ -218,6 +252,18 @@ pub fn disconnect_below(
 
     disconnect(port, edit bus, edit transfers, edit journal)
   }
+}
+
+// An unplugged hub takes away all the ports below it, and no others.
+pub proof fn stays_wired(path: PortPath, top: PortPath, was: Ports, now: Ports) {
+  require is_wired(path, was) and top.size > 0 and plugged_at(top, now) is none
+  require now.has(path) == (was.has(path) and not paths.is_below(path, top))
+  require hub_of(path) == top
+    or now.get(hub_of(path))
+      == if paths.is_below(hub_of(path), top) { none } else { was.get(hub_of(path)) }
+  claim is_wired(path, now)
+
+  prove paths.is_below(path, top) == top.is_prefix_of(hub_of(path))
 }
 
 // Unconfiguring a hub and emptying its branch leaves each port settled. Those below the hub aren't
@@ -255,4 +301,59 @@ pub proof fn unsettles_own_ports(
   require was.at(hub.path) == hub and plugged_at(hub.path, ports) == hub.model
   require now.has_put(was, Device { ..hub, is_configured: true })
   claim is_port_of(path, hub.path, hub.model.hub) or is_settled(path, ports, bounces, now)
+}
+
+// Taking a branch off the bus, with its transfers, pauses and resumes no others.
+proof fn carried_outside(
+  top: PortPath,
+  earlier: Transfers,
+  transfers: Transfers,
+  was: Bus,
+  now: Bus,
+) {
+  require are_carried(earlier, was) and transfers.keeps_carriers(earlier)
+  require every port: PortPath {
+    if top.is_prefix_of(port) {
+      was.at(port) is none or transfers.carrier(port) is none
+    } else {
+      now.at(port) == was.at(port)
+    }
+  }
+
+  claim are_carried(transfers, now)
+
+  prove every port: PortPath { is_carried(port, transfers, now) } by {
+    prove is_carried(port, earlier, was)
+  }
+}
+
+// Configuring a device pauses and resumes no transfers.
+pub proof fn carried_when_configured(transfers: Transfers, was: Bus, now: Bus, device: Device) {
+  require are_carried(transfers, was) and was.at(device.path) == device
+  require now.has_put(was, Device { ..device, is_configured: true })
+  claim are_carried(transfers, now)
+
+  prove every port: PortPath { is_carried(port, transfers, now) } by {
+    prove is_carried(port, transfers, was)
+  }
+}
+
+// Suspending and sleep only matter to the transfers in the device's own branch.
+pub proof fn carried_when_updated(
+  top: PortPath,
+  earlier: Transfers,
+  transfers: Transfers,
+  was: Bus,
+  now: Bus,
+) {
+  require are_carried(earlier, was) and transfers.has_updated_pauses(earlier, top, now)
+  require every port: PortPath { port == top or now.at(port) == was.at(port) }
+  require was.at(top) is some(before)
+    and now.at(top) is some(after)
+    and after == Device { ..before, is_suspended: after.is_suspended, is_asleep: after.is_asleep }
+  claim are_carried(transfers, now)
+
+  prove every port: PortPath { is_carried(port, transfers, now) } by {
+    prove is_carried(port, earlier, was)
+  }
 }
