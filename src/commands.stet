@@ -106,6 +106,10 @@ pub fn answer(rig: Rig, query: Query, run: Run) -> Text {
       and if succeeds { is_listing(result, rig.journal, since, run) }
   }
 
+  claim if query is :transfers {
+    succeeds and result == transfer_lines(rig.transfers.list(), run) + "ok\n"
+  }
+
   lines = match query {
     :poll(path) => port_line(rig, path, rig.bus.device_at(path), run)
     :poll_all => port_lines(rig, rig.port_paths(), run)

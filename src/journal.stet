@@ -73,6 +73,12 @@ pub spec fn handle_heard(events: [Event], port: PortPath) -> Handle? {
   handle_heard(events[..events.size - 1], port)
 }
 
+// The events that end a transfer.
+pub spec fn endings(events: [Event]) -> [Event] {
+  opaque
+  events.filter(event => event.ending is not none)
+}
+
 // Each event makes sense to a caller who has followed those before it.
 spec fn is_in_order(events: [Event]) -> Bool {
   last = events.last() else return true
@@ -128,6 +134,13 @@ pub fn Journal.record(
       else => handle_heard(old @history, port)
     }
   }
+
+  claim endings(@history)
+    == if ending is none {
+      endings(old @history)
+    } else {
+      endings(old @history) + [Event { stamp: @last_stamp, path, happening, handle, ending }]
+    }
 
   // **Flags.** An event raises its flag with a stamp that nobody has seen, and lowers none.
   claim @last_stamp == old @last_stamp + 1

@@ -7,7 +7,7 @@ import ./hardware { Hub, Model }
 import ./journal { Flag, Journal, Stamp }
 import ./paths { PortPath }
 import ./refusal { Refusal }
-import ./transfers { ByteCount, TransferId, Transfers }
+import ./transfers { ByteCount, TransferId, Transfers, are_tallied }
 import ./wiring {
   Port, Ports, are_carried, is_port_of, is_settled, is_told, is_wired, plugged_at, settle,
 }
@@ -50,7 +50,8 @@ pub type Rig {
         or @journal.is_raised_since(old @journal.last_stamp, path, :connection)
     }
   }
-  // **Transfers.**
+  // **Transfers.** None is lost or ends twice, and only a configured peripheral has any.
+  claim are_tallied(@transfers, @journal)
   claim are_carried(@transfers, @bus)
   // **Speed.** A command takes no time.
   claim every method except [catch_up] { @transfers.now == old @transfers.now }
@@ -283,7 +284,7 @@ pub fn Rig.configure(edit self, handle: Handle) {
 
   for at, port in hub_ports {
     invariant @bus.at(device.path)?.is_configured == true
-    invariant are_carried(@transfers, @bus)
+    invariant are_carried(@transfers, @bus) and are_tallied(@transfers, @journal)
     invariant every path: PortPath {
       (hub_ports[at..].has(path) and @bus.at(path)?.model == (old @bus).at(path)?.model)
         or is_settled(path, @ports, @bounces, @bus)
@@ -385,7 +386,7 @@ pub fn Rig.catch_up(edit self, now: MonotonicTime) {
     }
 
     invariant @bus.follows(old @bus) and @journal.follows(old @journal) and is_told(@bus, @journal)
-    invariant are_carried(@transfers, @bus)
+    invariant are_carried(@transfers, @bus) and are_tallied(@transfers, @journal)
 
     @transfers.run_until(min(now, @bounces.next_edge()))
 

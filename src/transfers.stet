@@ -1,6 +1,6 @@
 // The transfers that haven't ended, and how far each has got.
 import ./bus { Bus, Device, Handle }
-import ./journal { Ending, Happening, Journal }
+import ./journal { Ending, Event, Happening, Journal, endings }
 import ./paths { PortPath }
 import ./refusal { Refusal }
 
@@ -12,6 +12,8 @@ pub type ByteCount = Int where 1 <= it <= 1_000_000_000
 type Kbps = Int where 1 <= it <= 1_000_000_000
 
 data Transfer { id: TransferId, bytes: ByteCount }
+
+pub data Start { handle: Handle, bytes: ByteCount }
 
 // One device's transfers, oldest first. Only the oldest runs.
 data Queue {
@@ -41,7 +43,10 @@ pub type Transfers {
   pub readonly now: MonotonicTime = MonotonicTime.distant_past(),
   pub readonly last_id: TransferId = 0,
   queues: Map<PortPath, Queue> = Map(),
+  // every transfer of this run in order of ID, which only claims can read
+  pub readonly started: ProofOnly<List<Start>> = proof_only([]),
 }
+  claim @started.size == @last_id
   claim every _, queue in @queues { queue.is_sound() }
   // Each queue is in order of ID.
   claim every _, queue in @queues {
@@ -50,6 +55,13 @@ pub type Transfers {
         and every earlier in 0..later { queue.transfers[earlier].id < transfer.id }
     }
   }
+  // A transfer keeps the device and the size that it was started with.
+  claim every _, queue in @queues {
+    every transfer in queue.transfers {
+      @started.get(transfer.id - 1) == Start { handle: queue.handle, bytes: transfer.bytes }
+    }
+  }
+  claim every method except [start] { @started == old @started }
   // **Speed.** A transfer's running time starts at nothing when it becomes its device's oldest. It
   // then keeps up with the clock, except that it stands still during a pause.
   claim every method {
@@ -84,7 +96,41 @@ pub spec fn Transfers.keeps_carriers(self, earlier: Transfers) -> Bool {
   }
 }
 
+// How many times a transfer is in the queues.
+pub spec fn Transfers.count_of(self, id: TransferId) -> Int {
+  opaque
+  @queues.values().sum(queue => queue.transfers.count(transfer => transfer.id == id))
+}
+
+// Each transfer that was started is either in a queue or has ended, and just once.
+pub spec fn are_tallied(transfers: Transfers, journal: Journal) -> Bool {
+  transfers.tally_with(endings(journal.history))
+}
+
+pub spec fn Transfers.tally_with(self, ended: [Event]) -> Bool {
+  opaque
+  every id: TransferId {
+    @count_of(id) + ended.count(event => event.ending?.id == id)
+      == if 1 <= id <= @started.size { 1 } else { 0 }
+  } and every event in ended { is_true_ending(event, @started) }
+}
+
+// The event names its transfer's own device, and no more bytes than it had. A completion names all.
+pub spec fn is_true_ending(event: Event, started: [Start]) -> Bool {
+  event.happening.flag is :transfer
+    and event.ending is some(ending)
+    and started.get(ending.id - 1) is some(start)
+    and event.handle == start.handle
+    and 0 <= ending.moved <= start.bytes
+    and (event.happening is not :completed or ending.moved == start.bytes)
+}
+
+pub spec fn Transfers.has_same_transfers(self, earlier: Transfers) -> Bool {
+  @started == earlier.started and every id: TransferId { @count_of(id) == earlier.count_of(id) }
+}
+
 pub fn Transfers.new() -> Transfers {
+  claim result.tally_with([])
   claim every port: PortPath { result.carrier(port) is none }
 
   Transfers {}
@@ -93,12 +139,21 @@ pub fn Transfers.new() -> Transfers {
 // ## Starting
 
 pub fn Transfers.start(edit self, device: Device, bytes: ByteCount) -> TransferId {
+  proved require if @carrier(device.path) is some(carrier) { carrier.handle == device.handle }
   claim succeeds
     == (device.model.hub is none
       and device.is_configured
       and device.model.needs.bandwidth > 0
       and (old self).count_at(device.path) < 8)
   claim if fails { identical(self, old self) }
+  claim if succeeds {
+    result == @last_id
+      and @started == old @started + [Start { handle: device.handle, bytes }]
+      and every id: TransferId {
+        @count_of(id) == (old self).count_of(id) + if id == result { 1 } else { 0 }
+      }
+  }
+
   claim every port: PortPath {
     was = (old self).carrier(port)
     is_first = succeeds and port == device.path and was is none
@@ -116,6 +171,7 @@ pub fn Transfers.start(edit self, device: Device, bytes: ByteCount) -> TransferI
   if @count_at(device.path) >= max_per_device { fail Refusal.queue_full }
 
   @last_id += 1
+  @started = proof_only(@started + [Start { handle: device.handle, bytes }])
   transfer = Transfer { id: @last_id, bytes }
   if edit @queues.get(device.path) is some(queue) {
     queue.transfers.push(transfer)
@@ -172,6 +228,7 @@ pub fn Transfers.next_completion(self) -> MonotonicTime {
 // Moves the clock on to `time`, or to the next completion if that's sooner.
 pub fn Transfers.run_until(edit self, time: MonotonicTime) {
   claim @now <= max(time, old @now) and @keeps_carriers(old self)
+  claim @has_same_transfers(old self)
 
   until = min(time, @next_completion())
   if until <= @now { return }
@@ -187,6 +244,7 @@ pub fn Transfers.run_until(edit self, time: MonotonicTime) {
 // Call this when the device at `top` has been suspended or resumed, or has slept or woken.
 pub fn Transfers.update_pauses(edit self, top: PortPath, bus: Bus) {
   claim @has_updated_pauses(old self, top, bus)
+  claim @has_same_transfers(old self)
 
   for at, device in bus.devices {
     invariant every port: PortPath {
@@ -235,6 +293,7 @@ spec fn updated(carrier: Carrier?, bus: Bus, port: PortPath) -> Carrier? {
 // Returns false if there's none.
 pub fn Transfers.complete_next(edit self, edit journal: Journal) -> Bool {
   claim journal.adds_endings_to(old journal) and @keeps_carriers(old self)
+  claim if are_tallied(old self, old journal) { are_tallied(self, journal) }
 
   path = @first_finished() else return false
   @end(path, 0, :completed, edit journal)
@@ -242,6 +301,8 @@ pub fn Transfers.complete_next(edit self, edit journal: Journal) -> Bool {
 }
 
 fn Transfers.first_finished(self) -> PortPath? {
+  claim if result is some(path) { @queues.get(path)?.time_left == 0s }
+
   var first: PortPath? = none, lowest_id = @last_id
   for path, queue in @queues {
     if queue.time_left == 0s and queue.transfers[0].id <= lowest_id {
@@ -255,6 +316,14 @@ fn Transfers.first_finished(self) -> PortPath? {
 
 pub fn Transfers.cancel(edit self, id: TransferId, edit journal: Journal) {
   claim journal.adds_endings_to(old journal) and @keeps_carriers(old self)
+  claim if are_tallied(old self, old journal) { are_tallied(self, journal) }
+
+  claim succeeds == ((old self).count_of(id) > 0)
+  claim if succeeds {
+    journal.history.last() is some(event)
+      and event.happening is :cancelled
+      and event.ending?.id == id
+  }
 
   (path, at) = @find(id) else fail Refusal.gone
   @end(path, at, :cancelled, edit journal)
@@ -262,6 +331,9 @@ pub fn Transfers.cancel(edit self, id: TransferId, edit journal: Journal) {
 
 // Returns a transfer's port, and its place in the queue there.
 fn Transfers.find(self, id: TransferId) -> (PortPath, Size)? {
+  claim (result is none) == (@count_of(id) == 0)
+  claim if result is some((path, at)) { @queues.get(path)?.transfers.get(at)?.id == id }
+
   for path, queue in @queues {
     if queue.transfers.find_where(transfer => transfer.id == id) is some(at) { return (path, at) }
   }
@@ -271,10 +343,11 @@ fn Transfers.find(self, id: TransferId) -> (PortPath, Size)? {
 
 // Ends all the transfers of the device at `path`, oldest first.
 pub fn Transfers.end_all(edit self, path: PortPath, how: Happening, edit journal: Journal) {
-  proved require how.flag is :transfer
+  proved require how is :cancelled | :aborted
   claim journal.adds_endings_to(old journal)
   claim every port: PortPath { port == path or journal.is_same_at(old journal, port) }
   claim @keeps_carriers(old self) and @carrier(path) is none
+  claim if are_tallied(old self, old journal) { are_tallied(self, journal) }
 
   while @queues.has(path) {
     invariant every port: PortPath { port == path or @queues.get(port) == (old @queues).get(port) }
@@ -286,9 +359,11 @@ pub fn Transfers.end_all(edit self, path: PortPath, how: Happening, edit journal
 // This is the only way out of a queue, so no transfer goes without its event.
 fn Transfers.end(edit self, path: PortPath, at: Size, how: Happening, edit journal: Journal) {
   proved require how.flag is :transfer
+  proved require if how is :completed { at == 0 and @queues.get(path)?.time_left == 0s }
   claim journal.adds_endings_to(old journal)
   claim every port: PortPath { port == path or journal.is_same_at(old journal, port) }
   claim @keeps_carriers(old self)
+  claim if are_tallied(old self, old journal) { are_tallied(self, journal) }
 
   edit queue = @queues[path]
   ending = Ending { id: queue.transfers[at].id, moved: queue.moved(at) }
@@ -300,18 +375,52 @@ fn Transfers.end(edit self, path: PortPath, at: Size, how: Happening, edit journ
   } else if at == 0 {
     queue.time_left = time_to_move(queue.transfers[0].bytes, queue.kbps)
   }
+
+  prove every id: TransferId {
+    @count_of(id) == (old self).count_of(id) - if id == ending.id { 1 } else { 0 }
+  }
+
+  proof one_more_ending(
+    old self,
+    self,
+    endings(old journal.history),
+    journal.history[journal.history.size - 1],
+  )
+}
+
+proof fn one_more_ending(was: Transfers, now: Transfers, ended: [Event], event: Event) {
+  require now.started == was.started and is_true_ending(event, now.started)
+  require every id: TransferId {
+    now.count_of(id) == was.count_of(id) - if event.ending?.id == id { 1 } else { 0 }
+  }
+
+  claim if was.tally_with(ended) { now.tally_with(ended + [event]) }
 }
 
 // ## Looking
 
 // Returns the transfers that haven't ended, lowest ID first.
 pub fn Transfers.list(self) -> List<Progress> {
+  claim every id: TransferId { result.count(progress => progress.id == id) == @count_of(id) }
+  claim every progress in result { is_true_progress(progress, @started) }
+
   var all = List<Progress>()
   for path, queue in @queues {
-    for at in 0..queue.transfers.size { all.push(queue.progress(path, at)) }
+    invariant every progress in all { is_true_progress(progress, @started) }
+
+    for at in 0..queue.transfers.size {
+      invariant every progress in all { is_true_progress(progress, @started) }
+
+      all.push(queue.progress(path, at))
+    }
   }
 
   all.sorted_by(progress => progress.id)
+}
+
+spec fn is_true_progress(progress: Progress, started: [Start]) -> Bool {
+  0 <= progress.moved <= progress.bytes
+    and started.get(progress.id - 1) == Start { handle: progress.handle, bytes: progress.bytes }
 }
 
 fn Queue.progress(self, path: PortPath, at: Size) -> Progress {

@@ -9,7 +9,7 @@ import ./hardware { Hub, Model, PortNumber }
 import ./journal { Journal, handle_heard }
 import ./paths { PortPath, hub_of }
 import ./refusal { Refusal }
-import ./transfers { Transfers }
+import ./transfers { Transfers, are_tallied }
 
 pub data Port { plugged: Model? = none, is_switched_on: Bool = true, is_shorted: Bool = false }
 
@@ -140,7 +140,7 @@ pub fn settle(
   edit transfers: Transfers,
   edit journal: Journal,
 ) {
-  proved require are_carried(transfers, bus)
+  proved require are_carried(transfers, bus) and are_tallied(transfers, journal)
   proved require ports.has(path) and path.size > 0 and is_told(bus, journal)
   proved require if bus.at(path) is some(device) { plugged_at(path, ports) == device.model }
   claim every port: PortPath {
@@ -159,7 +159,7 @@ pub fn settle(
   }
 
   claim bus.follows(old bus) and journal.follows(old journal) and is_told(bus, journal)
-  claim are_carried(transfers, bus)
+  claim are_carried(transfers, bus) and are_tallied(transfers, journal)
 
   if has_power(path, ports, bus) and ports.at(path).is_shorted {
     ports.at_to_edit(path).is_switched_on = false
@@ -176,7 +176,7 @@ pub fn settle(
 }
 
 pub fn disconnect(path: PortPath, edit bus: Bus, edit transfers: Transfers, edit journal: Journal) {
-  proved require are_carried(transfers, bus)
+  proved require are_carried(transfers, bus) and are_tallied(transfers, journal)
   proved require is_told(bus, journal)
   claim every port: PortPath {
     bus.at(port) == if path.is_prefix_of(port) { none } else { (old bus).at(port) }
@@ -184,7 +184,7 @@ pub fn disconnect(path: PortPath, edit bus: Bus, edit transfers: Transfers, edit
 
   claim bus.devices == (old bus.devices).filter(device => not path.is_prefix_of(device.path))
   claim bus.follows(old bus) and journal.follows(old journal) and is_told(bus, journal)
-  claim are_carried(transfers, bus)
+  claim are_carried(transfers, bus) and are_tallied(transfers, journal)
 
   claim every port: PortPath {
     path.is_prefix_of(port) or journal.is_same_at(old journal, port)
@@ -203,6 +203,7 @@ pub fn disconnect(path: PortPath, edit bus: Bus, edit transfers: Transfers, edit
     }
 
     invariant journal.follows(old journal) and transfers.keeps_carriers(old transfers)
+    invariant are_tallied(transfers, journal)
     invariant every done in 0..at { transfers.carrier(vanished[done].path) is none }
 
     transfers.end_all(device.path, :aborted, edit journal)
@@ -219,7 +220,7 @@ pub fn disconnect_below(
   edit transfers: Transfers,
   edit journal: Journal,
 ) {
-  proved require are_carried(transfers, bus)
+  proved require are_carried(transfers, bus) and are_tallied(transfers, journal)
   proved require is_told(bus, journal) and every port: PortPath {
     if bus.at(port) is not none and hub_of(port) == hub.path {
       is_port_of(port, hub.path, hub.model.hub)
@@ -231,7 +232,7 @@ pub fn disconnect_below(
   }
 
   claim bus.follows(old bus) and journal.follows(old journal) and is_told(bus, journal)
-  claim are_carried(transfers, bus)
+  claim are_carried(transfers, bus) and are_tallied(transfers, journal)
 
   // Each device below the hub is reached through one of its ports.
   prove every port: PortPath {
