@@ -64,6 +64,8 @@ pub type Journal {
   }
   // **Children first.** That's the order in which callers hear of devices vanishing.
   claim is_in_order(@history)
+  // **Transfers.** None ends after its device has vanished.
+  claim has_no_late_ending(@history)
 
 // The handle that a caller who has followed these events believes is at the port.
 pub spec fn handle_heard(events: [Event], port: PortPath) -> Handle? {
@@ -77,6 +79,18 @@ pub spec fn handle_heard(events: [Event], port: PortPath) -> Handle? {
 pub spec fn endings(events: [Event]) -> [Event] {
   opaque
   events.filter(event => event.ending is not none)
+}
+
+pub spec fn has_vanished(events: [Event], handle: Handle?) -> Bool {
+  opaque
+  any event in events { event.happening is :vanished and event.handle == handle }
+}
+
+pub spec fn has_no_late_ending(events: [Event]) -> Bool {
+  opaque
+  every at, event in events {
+    event.ending is none or not has_vanished(events[..at], event.handle)
+  }
 }
 
 // Each event makes sense to a caller who has followed those before it.
@@ -126,6 +140,7 @@ pub fn Journal.record(
   ending: Ending? = none,
 ) {
   proved require can_come_next(@history, path, happening, handle)
+  proved require ending is none or not has_vanished(@history, handle)
   claim @history == old @history + [Event { stamp: @last_stamp, path, happening, handle, ending }]
   claim every port: PortPath {
     handle_heard(@history, port) == match happening {
@@ -141,6 +156,11 @@ pub fn Journal.record(
     } else {
       endings(old @history) + [Event { stamp: @last_stamp, path, happening, handle, ending }]
     }
+
+  claim every other: Handle {
+    has_vanished(@history, other)
+      == (has_vanished(old @history, other) or (happening is :vanished and handle == other))
+  }
 
   // **Flags.** An event raises its flag with a stamp that nobody has seen, and lowers none.
   claim @last_stamp == old @last_stamp + 1
@@ -201,6 +221,9 @@ pub spec fn Journal.follows(self, earlier: Journal) -> Bool {
 // Only transfers have ended since `earlier`.
 pub spec fn Journal.adds_endings_to(self, earlier: Journal) -> Bool {
   @follows(earlier)
+    and every handle: Handle {
+      has_vanished(@history, handle) == has_vanished(earlier.history, handle)
+    }
     and every port: PortPath {
       handle_heard(@history, port) == handle_heard(earlier.history, port)
     }

@@ -4,7 +4,7 @@ import shared_state { SharedState, Table, Visitor }
 import ./bounces { BounceCount, Bounces, GapMs }
 import ./bus { Bus, Device, Handle }
 import ./hardware { Hub, Model }
-import ./journal { Flag, Journal, Stamp }
+import ./journal { Flag, Journal, Stamp, has_vanished }
 import ./paths { PortPath }
 import ./refusal { Refusal }
 import ./transfers { ByteCount, TransferId, Transfers, are_tallied }
@@ -59,6 +59,29 @@ pub type Rig {
   claim every method {
     if fails { identical(self, old self) }
   }
+
+// **Transfers.** When a caller hears that a device has vanished, it has already heard the end of
+// each transfer that was started on it.
+pub proof fn ends_are_heard_first(rig: Rig, at: Size, id: TransferId) {
+  require rig.transfers.started.get(id - 1) is some(start)
+    and rig.journal.history.get(at) is some(event)
+    and event.happening is :vanished
+    and event.handle == start.handle
+  claim any earlier in 0..at { rig.journal.history[earlier].ending?.id == id }
+
+  history = rig.journal.history
+  handle = rig.transfers.started[id - 1].handle
+  wiring.carriers_are_present(rig.transfers, rig.bus, rig.journal)
+  prove has_vanished(history, handle)
+  transfers.not_queued_elsewhere(rig.transfers, id, handle)
+  prove journal.endings(history).count(event => event.ending?.id == id) == 1
+  prove history.any(event => event.ending?.id == id)
+  ended_at = history.find_where(event => event.ending?.id == id) else return
+  prove journal.endings(history).has(history[ended_at])
+  prove transfers.is_true_ending(history[ended_at], rig.transfers.started)
+  prove not has_vanished(history[..ended_at], handle)
+  prove ended_at < at
+}
 
 pub fn Rig.new(root: Hub) -> Rig {
   claim result.bus.root_budget == root.budget
@@ -317,6 +340,7 @@ pub fn Rig.unconfigure(edit self, handle: Handle) {
   }
 
   wiring.disconnect_below(device, edit @bus, edit @transfers, edit @journal)
+  proof wiring.carriers_are_present(@transfers, @bus, @journal)
   @transfers.end_all(device.path, :cancelled, edit @journal)
   @bus.unconfigure(handle)
   prove every path: PortPath { is_settled(path, @ports, @bounces, @bus) } by {
@@ -337,7 +361,10 @@ pub fn Rig.transfer(edit self, handle: Handle, bytes: ByteCount) -> TransferId {
   @transfers.start(@reach(handle), bytes)
 }
 
-pub fn Rig.cancel(edit self, id: TransferId) { @transfers.cancel(id, edit @journal) }
+pub fn Rig.cancel(edit self, id: TransferId) {
+  proof wiring.carriers_are_present(@transfers, @bus, @journal)
+  @transfers.cancel(id, edit @journal)
+}
 
 // Finds a device, and fails unless it can answer the driver.
 pub fn Rig.reach(self, handle: Handle) -> Device {
@@ -388,6 +415,7 @@ pub fn Rig.catch_up(edit self, now: MonotonicTime) {
     invariant @bus.follows(old @bus) and @journal.follows(old @journal) and is_told(@bus, @journal)
     invariant are_carried(@transfers, @bus) and are_tallied(@transfers, @journal)
 
+    proof wiring.carriers_are_present(@transfers, @bus, @journal)
     @transfers.run_until(min(now, @bounces.next_edge()))
 
     // At the same instant, completions go ahead of edges.

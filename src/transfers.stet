@@ -1,6 +1,6 @@
 // The transfers that haven't ended, and how far each has got.
 import ./bus { Bus, Device, Handle }
-import ./journal { Ending, Event, Happening, Journal, endings }
+import ./journal { Ending, Event, Happening, Journal, endings, has_vanished }
 import ./paths { PortPath }
 import ./refusal { Refusal }
 
@@ -93,6 +93,15 @@ pub spec fn Transfers.carrier(self, port: PortPath) -> Carrier? {
 pub spec fn Transfers.keeps_carriers(self, earlier: Transfers) -> Bool {
   every port: PortPath {
     @carrier(port) is none or @carrier(port) == earlier.carrier(port)
+  }
+}
+
+// No event has said that a device with transfers has vanished.
+pub spec fn are_present(transfers: Transfers, journal: Journal) -> Bool {
+  every port: PortPath {
+    if transfers.carrier(port) is some(carrier) {
+      not has_vanished(journal.history, carrier.handle)
+    }
   }
 }
 
@@ -292,6 +301,7 @@ spec fn updated(carrier: Carrier?, bus: Bus, port: PortPath) -> Carrier? {
 // Of the transfers that have moved all their bytes, this completes the one with the lowest ID.
 // Returns false if there's none.
 pub fn Transfers.complete_next(edit self, edit journal: Journal) -> Bool {
+  proved require are_present(self, journal)
   claim journal.adds_endings_to(old journal) and @keeps_carriers(old self)
   claim if are_tallied(old self, old journal) { are_tallied(self, journal) }
 
@@ -315,6 +325,7 @@ fn Transfers.first_finished(self) -> PortPath? {
 }
 
 pub fn Transfers.cancel(edit self, id: TransferId, edit journal: Journal) {
+  proved require are_present(self, journal)
   claim journal.adds_endings_to(old journal) and @keeps_carriers(old self)
   claim if are_tallied(old self, old journal) { are_tallied(self, journal) }
 
@@ -343,6 +354,7 @@ fn Transfers.find(self, id: TransferId) -> (PortPath, Size)? {
 
 // Ends all the transfers of the device at `path`, oldest first.
 pub fn Transfers.end_all(edit self, path: PortPath, how: Happening, edit journal: Journal) {
+  proved require are_present(self, journal)
   proved require how is :cancelled | :aborted
   claim journal.adds_endings_to(old journal)
   claim every port: PortPath { port == path or journal.is_same_at(old journal, port) }
@@ -358,6 +370,7 @@ pub fn Transfers.end_all(edit self, path: PortPath, how: Happening, edit journal
 
 // This is the only way out of a queue, so no transfer goes without its event.
 fn Transfers.end(edit self, path: PortPath, at: Size, how: Happening, edit journal: Journal) {
+  proved require are_present(self, journal)
   proved require how.flag is :transfer
   proved require if how is :completed { at == 0 and @queues.get(path)?.time_left == 0s }
   claim journal.adds_endings_to(old journal)
@@ -429,4 +442,13 @@ fn Queue.progress(self, path: PortPath, at: Size) -> Progress {
   Transfer { id, bytes } = @transfers[at]
   state: State = if at > 0 { :waiting } else if @is_paused { :paused } else { :moving }
   Progress { id, path, handle: @handle, state, moved: @moved(at), bytes }
+}
+
+// A transfer can only be in its own device's queue.
+pub proof fn not_queued_elsewhere(transfers: Transfers, id: TransferId, handle: Handle) {
+  require transfers.started.get(id - 1)?.handle == handle
+  require every port: PortPath { transfers.carrier(port)?.handle != handle }
+  claim transfers.count_of(id) == 0
+
+  prove every port, queue in transfers.queues { transfers.carrier(port)?.handle == queue.handle }
 }

@@ -9,7 +9,7 @@ import ./hardware { Hub, Model, PortNumber }
 import ./journal { Journal, handle_heard }
 import ./paths { PortPath, hub_of }
 import ./refusal { Refusal }
-import ./transfers { Transfers, are_tallied }
+import ./transfers { Transfers, are_present, are_tallied }
 
 pub data Port { plugged: Model? = none, is_switched_on: Bool = true, is_shorted: Bool = false }
 
@@ -190,8 +190,15 @@ pub fn disconnect(path: PortPath, edit bus: Bus, edit transfers: Transfers, edit
     path.is_prefix_of(port) or journal.is_same_at(old journal, port)
   }
 
+  proof carriers_are_present(transfers, bus, journal)
   vanished = bus.disconnect(path)
   prove every device in vanished { bus.is_retired(device.handle) }
+  prove every device in vanished {
+    every port: PortPath {
+      port == device.path or transfers.carrier(port)?.handle != device.handle
+    }
+  }
+
   for at, device in vanished {
     invariant every port: PortPath {
       is_done = any done in 0..at { vanished[done].path == port }
@@ -203,7 +210,7 @@ pub fn disconnect(path: PortPath, edit bus: Bus, edit transfers: Transfers, edit
     }
 
     invariant journal.follows(old journal) and transfers.keeps_carriers(old transfers)
-    invariant are_tallied(transfers, journal)
+    invariant are_tallied(transfers, journal) and are_present(transfers, journal)
     invariant every done in 0..at { transfers.carrier(vanished[done].path) is none }
 
     transfers.end_all(device.path, :aborted, edit journal)
@@ -357,4 +364,12 @@ pub proof fn carried_when_updated(
   prove every port: PortPath { is_carried(port, transfers, now) } by {
     prove is_carried(port, earlier, was)
   }
+}
+
+// A device with transfers is on the bus, so its handle isn't retired.
+pub proof fn carriers_are_present(transfers: Transfers, bus: Bus, journal: Journal) {
+  require are_carried(transfers, bus) and is_told(bus, journal)
+  claim are_present(transfers, journal)
+
+  prove every port: PortPath { is_carried(port, transfers, bus) }
 }
