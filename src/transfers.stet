@@ -222,6 +222,13 @@ fn Queue.moved(self, at: Size) -> Int {
   @running_time().ms() * @kbps / 8
 }
 
+// The transfer has run for long enough to move that many bytes.
+spec fn Transfers.has_had_time(self, port: PortPath, id: TransferId, moved: Int) -> Bool {
+  @queues.get(port) is some(queue)
+    and 8 * moved
+      <= if queue.transfers[0].id == id { queue.running_time().ms() * queue.kbps } else { 0 }
+}
+
 // Returns when the next transfer will have moved all its bytes, or else the distant future.
 pub fn Transfers.next_completion(self) -> MonotonicTime {
   claim every _, queue in @queues { queue.is_paused or result <= @now + queue.time_left }
@@ -377,6 +384,8 @@ fn Transfers.end(edit self, path: PortPath, at: Size, how: Happening, edit journ
   claim every port: PortPath { port == path or journal.is_same_at(old journal, port) }
   claim @keeps_carriers(old self)
   claim if are_tallied(old self, old journal) { are_tallied(self, journal) }
+  claim journal.history.last()?.ending is some(ended)
+    and (old self).has_had_time(path, ended.id, ended.moved)
 
   edit queue = @queues[path]
   ending = Ending { id: queue.transfers[at].id, moved: queue.moved(at) }
@@ -415,14 +424,14 @@ proof fn one_more_ending(was: Transfers, now: Transfers, ended: [Event], event: 
 // Returns the transfers that haven't ended, lowest ID first.
 pub fn Transfers.list(self) -> List<Progress> {
   claim every id: TransferId { result.count(progress => progress.id == id) == @count_of(id) }
-  claim every progress in result { is_true_progress(progress, @started) }
+  claim every progress in result { @is_true_progress(progress) }
 
   var all = List<Progress>()
   for path, queue in @queues {
-    invariant every progress in all { is_true_progress(progress, @started) }
+    invariant every progress in all { @is_true_progress(progress) }
 
     for at in 0..queue.transfers.size {
-      invariant every progress in all { is_true_progress(progress, @started) }
+      invariant every progress in all { @is_true_progress(progress) }
 
       all.push(queue.progress(path, at))
     }
@@ -431,9 +440,10 @@ pub fn Transfers.list(self) -> List<Progress> {
   all.sorted_by(progress => progress.id)
 }
 
-spec fn is_true_progress(progress: Progress, started: [Start]) -> Bool {
+spec fn Transfers.is_true_progress(self, progress: Progress) -> Bool {
   0 <= progress.moved <= progress.bytes
-    and started.get(progress.id - 1) == Start { handle: progress.handle, bytes: progress.bytes }
+    and @has_had_time(progress.path, progress.id, progress.moved)
+    and @started.get(progress.id - 1) == Start { handle: progress.handle, bytes: progress.bytes }
 }
 
 fn Queue.progress(self, path: PortPath, at: Size) -> Progress {
