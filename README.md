@@ -1,6 +1,6 @@
 # Hotplug test rig
 
-A TCP server that plays a tree of switchable hubs and pretend peripherals, for testing how driver software handles devices appearing and vanishing. All callers share one rig, so a test script can pull plugs on one connection while the driver polls on another.
+A TCP server that plays a tree of switchable hubs and pretend peripherals, for testing how driver software handles devices appearing and vanishing, even in the middle of I/O. All callers share one rig, so a test script can pull plugs on one connection while the driver polls on another.
 
     stet build
     tmp/main --listen 127.0.0.1:7600
@@ -42,6 +42,7 @@ A request is one line of words. The reply is either `err REASON`, or any number 
 - A device **appears** on the bus when its contact is closed, its port is switched on, and its hub is configured. When any of those ends, it **vanishes** with everything below it, children first.
 - A **handle** names a device from when it appears until it vanishes. A device that comes back has a new handle, and is unconfigured and awake.
 - A **stamp** names an event, and later events have higher numbers.
+- An **ID** names a transfer. They run `t1`, `t2`… across the rig, have the same tag, and are never reused.
 
 | At the bench | |
 |-|-|
@@ -67,10 +68,14 @@ A request is one line of words. The reply is either `err REASON`, or any number 
 | `ping HANDLE` | Says `ok` if the device is there, awake and not suspended |
 | `budgets` | Gives `hub PATH power=USED/MAX bandwidth=USED/MAX` for `root` and each hub on the bus |
 | `events [STAMP]` | Gives the events after that stamp, or all of the last 10,000 |
+| `wait STAMP MS` | Answers as `events STAMP` does. If there's no such event yet, it holds its reply until there is one, or gives just `ok` after MS |
+| `transfer HANDLE BYTES` | Queues a transfer, and replies `queued ID`. It causes no event |
+| `cancel ID` | Ends a transfer, whether it's moving, paused or waiting |
+| `transfers` | Gives `transfer ID PORT HANDLE state=STATE moved=N/BYTES` for each that hasn't ended, lowest ID first |
 
 A `port` line has the port's path and then `stamp` (of its latest event), `flags`, `switch`, `short` and `plugged`. If a device is on the bus there, it goes on with `handle`, `power`, `bandwidth`, a hub's `ports`, `configured`, `suspended` (`yes`, `no` or `above`) and `asleep`.
 
-An event is `event STAMP WHAT PORT [HANDLE]`, and raises a flag on its port:
+An event is `event STAMP WHAT PORT [HANDLE] [ID moved=N]`, and raises a flag on its port:
 
 | Flag | Raised by |
 |-|-|
@@ -78,47 +83,66 @@ An event is `event STAMP WHAT PORT [HANDLE]`, and raises a flag on its port:
 | `overcurrent` | `tripped` |
 | `suspend` | `suspended`, `resumed` |
 | `sleep` | `slept`, `woke` |
+| `transfer` | `completed`, `cancelled`, `aborted` |
 
 | `err` | Means |
 |-|-|
 | `bad-arguments` | A word is missing, unknown or out of range |
 | `no-such-port`, `occupied`, `empty` | The port doesn't exist, already has a device, or has none |
-| `no-peripheral` | The bus has no peripheral at that port |
-| `gone` | The handle names no device |
+| `no-peripheral` | The bus has no peripheral at that port, or the handle is a hub's |
+| `gone` | The handle names no device, or the ID's transfer has ended or never began |
 | `over-budget HUB power`, `over-budget HUB bandwidth` | This is the nearest hub that can't afford the device |
 | `suspended`, `asleep` | The device can't answer. Resume a branch from the top down |
+| `unconfigured`, `no-bandwidth`, `queue-full` | The peripheral isn't configured, reserves no bandwidth, or already has 8 transfers |
 | `bad-stamp` | The stamp hasn't been given out in this run |
 | `events-lost` | Some events after that stamp are no longer kept, so poll instead |
 | `rig-full` | The rig already holds 1,024 devices |
 | `too-deep` | A hub's path has at most 15 numbers, to leave room for its ports |
 | `unknown-command`, `line-too-long`, `server-full` | The server then closes the connection |
 
-A hub has 1 to 16 ports, a path has at most 16 numbers, an amount is at most 1,000,000,000, and a line is at most 512 bytes. A bounce's COUNT is 1 to 50, and its MS is 1 to 60,000. A connection that's silent for a minute is closed, which doesn't affect the rig.
+A hub has 1 to 16 ports, a path has at most 16 numbers, an amount is at most 1,000,000,000, and a line is at most 512 bytes. A bounce's COUNT is 1 to 50, and its MS is 1 to 60,000. A transfer's BYTES is 1 to 1,000,000,000, and a wait's MS is 0 to 60,000. A connection that's silent for a minute is closed, which doesn't affect the rig. Waiting doesn't count as silence.
+
+### Transfers
+`transfer` is refused as `ping` would be, and then as `no-peripheral`, `unconfigured`, `no-bandwidth` or `queue-full`, in that order.
+
+A device runs its transfers one at a time, oldest first, at its reserved bandwidth. One takes BYTES × 8 ÷ KBPS milliseconds, rounded up. Until then, it has moved its whole milliseconds of running time × KBPS ÷ 8 bytes, rounded down. The oldest is `moving`, or `paused` while the device is asleep or in a suspended branch, and the others are `waiting`.
+
+Each ends with one event:
+- `completed`, when it has moved all its bytes
+- `cancelled`, by `cancel` or by `unconfigure` of its peripheral
+- `aborted`, just before its device's `vanished`, whatever the cause
+
+Completions and bounce edges happen in order of time, even while nobody is calling. At the same instant completions go first, lowest ID first.
 
 ## What's proved
-These hold within a run, after any commands and bounces in any order.
+These hold within a run, after any commands, completions and bounces in any order.
 
 - **Budgets.** The configured devices below a hub, or the root, never need more power or bandwidth than it has. A device that can answer is only refused `configure` if a hub above it can't afford it, and `unconfigure` always gives its share back.
 - **Ports and the bus.** A device is on the bus just when it's plugged in, its contact is closed, its port is on and not shorted, and its hub is configured. A shorted port never has power. That `switch`, `short`, `repair` and `bounce` set the port as asked, and when a bouncing contact is open, are only tested.
 - **Unplugging.** It takes the whole branch away. Every port that's outside the branch keeps its device, switch, short, flags and stamp.
 - **Children first.** A caller who follows the events knows just which handle is at each port, and never hears that a hub has vanished before everything below it has, whatever the cause. The reply to a change lists all its events in order, and `events` gives all that are asked for, if they're among the last 10,000.
-- **Old handles.** No two devices get the same handle. Once a device has vanished, `ping`, `configure`, `unconfigure`, `suspend` and `resume` all refuse its handle as `gone`. `ping` is answered just when the device is there, awake and not in a suspended branch.
-- **Changes are visible.** If a command or a bounce changes what's plugged into a port, or which handle is there, the port's `connection` flag is raised with a new stamp, unless the port itself goes with an unplugged hub. A port's stamp never goes back while the port exists. That trips, suspending and sleep raise their flags is only tested.
+- **Old handles.** No two devices get the same handle. Once a device has vanished, `ping`, `configure`, `unconfigure`, `suspend`, `resume` and `transfer` all refuse its handle as `gone`. `ping` is answered just when the device is there, awake and not in a suspended branch.
+- **Changes are visible.** If a command or a bounce changes what's plugged into a port, or which handle is there, the port's `connection` flag is raised with a new stamp, unless the port itself goes with an unplugged hub. A port's stamp never goes back while the port exists. That trips, suspending, sleep and the ends of transfers raise their flags is only tested.
 - **Flags stay up.** Only two things lower a flag: unplugging a hub above its port, and `clear`. A `clear` lowers just the flags that it names, apart from any that were raised after its stamp.
-- **Refusals.** A refused change leaves the rig as it was. The proof leaves out one refusal, of a change with more events than the rig keeps. The server would discard that change, and a test shows that even unplugging a full rig stays under the limit.
+- **No transfer is lost.** Each one that was started is either listed once by `transfers`, or has had just one event that ends it. That event names its own device, and a `completed` has all its bytes. `cancel` works just when the transfer is listed. That a transfer does complete, when, and in what order, is only tested.
+- **Transfers and hotplugging.** Only a configured peripheral on the bus has transfers, and at most 8. The event that ends each one comes before its device's `vanished`. That it comes just before, oldest first, and says `aborted` is only tested.
+- **Speed.** The `moved` of a listing or an event is never more than BYTES, or than the device's reserved bandwidth allows in the transfer's running time. That time grows with the rig's clock, and only while the transfer is its device's oldest and the device is awake and not in a suspended branch. That the rig's clock follows the real one is only tested.
+- **Refusals.** A refused change leaves the rig as it was. The proof leaves out one refusal, of a change with more events than the rig keeps. The server would discard that change, and a test shows that even unplugging a full rig, with every queue full, stays under the limit.
 
 ### Where the proofs stop
 They start from a parsed command, and end at the rig's state and the events in a reply. These are only tested:
 - reading a line, the server's options, and that each command calls the rig's method of that name
 - the words of a reply, including all that `poll`, `changes` and `budgets` show, and which hub an `over-budget` names
+- which refusal a `transfer` gets, and the order and `state` that `transfers` shows
+- `wait`: when it answers, and that it holds up nobody
 - what `suspend`, `resume`, `sleep` and `wake` do to a device
 - that a command has no effect besides those described, such as a `plug` ending a short, or a `repair` making a device vanish and come back
 - connections, and that several callers' commands take effect one at a time
-- refusing the handles and stamps of an earlier run, which rests on the random tag
+- refusing the handles, stamps and IDs of an earlier run, which rests on the random tag
 
-No rule rests on a check at run time. It isn't proved that a command never panics, but one that did would change nothing, and end only its own connection.
+No rule rests on a check at run time. It isn't proved that a command never panics, but one that did would change nothing, and end only its own connection. A panic in the timer that plays completions and bounces would end the server.
 
-The tests compare the rig with a plain model on random commands, race several callers against each other, and fill the built server to its limits of devices and callers.
+The tests compare the rig with a plain model on random commands, race several callers against each other, and fill the built server to its limits of devices, transfers and callers. slow/punctual.stet, which you run by hand, times long waits by the real clock.
 
 ## The source
-In src/, talk.stet handles a connection, protocol.stet parses a line, and commands.stet words the reply. rig.stet has what each command does, and the claims that every command has to keep. It relies on wiring.stet for ports and what follows from their state, bus.stet for handles and budgets, journal.stet for flags and events, and bounces.stet for timing.
+In src/, talk.stet handles a connection, live.stet keeps time and holds waiting callers, protocol.stet parses a line, and commands.stet words the reply. rig.stet has what each command does, and the claims that every command has to keep. It relies on wiring.stet for ports and what follows from their state, bus.stet for handles and budgets, journal.stet for flags and events, transfers.stet for the queues and the rig's clock, and bounces.stet for bouncing contacts.
