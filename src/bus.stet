@@ -312,6 +312,7 @@ pub spec fn Bus.answers_at(self, port: PortPath) -> Bool {
   }
 }
 
+// So a device's transfers are paused just when it wouldn't answer a ping.
 pub proof fn answers_if_it_can(bus: Bus, device: Device) {
   require bus.at(device.path) == device
   claim bus.answers_at(device.path) == bus.can_answer(device)
@@ -321,7 +322,6 @@ pub fn Bus.is_active(self, device: Device) -> Bool {
   proved require @at(device.path) == device
   claim result == @answers_at(device.path)
 
-  proof answers_if_it_can(self, device)
   not device.is_asleep
     and not @devices.any(above => above.is_suspended and is_within(device.path, above.path))
 }

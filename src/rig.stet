@@ -71,16 +71,12 @@ pub proof fn ends_are_heard_first(rig: Rig, at: Size, id: TransferId) {
 
   history = rig.journal.history
   handle = rig.transfers.started[id - 1].handle
-  wiring.carriers_are_present(rig.transfers, rig.bus, rig.journal)
-  prove has_vanished(history, handle)
+
+  // The device has no queue, so the transfer has ended, and no ending comes late.
   transfers.not_queued_elsewhere(rig.transfers, id, handle)
   prove journal.endings(history).count(event => event.ending?.id == id) == 1
-  prove history.any(event => event.ending?.id == id)
   ended_at = history.find_where(event => event.ending?.id == id) else return
-  prove journal.endings(history).has(history[ended_at])
   prove transfers.is_true_ending(history[ended_at], rig.transfers.started)
-  prove not has_vanished(history[..ended_at], handle)
-  prove ended_at < at
 }
 
 pub fn Rig.new(root: Hub) -> Rig {
@@ -331,13 +327,6 @@ pub fn Rig.unconfigure(edit self, handle: Handle) {
   }
 
   device = @reach(handle)
-  prove every port: PortPath {
-    if @bus.at(port) is not none and paths.hub_of(port) == device.path {
-      is_port_of(port, device.path, device.model.hub)
-    }
-  } by {
-    prove plugged_at(device.path, @ports) == device.model
-  }
 
   wiring.disconnect_below(device, edit @bus, edit @transfers, edit @journal)
   proof wiring.carriers_are_present(@transfers, @bus, @journal)

@@ -430,11 +430,7 @@ pub fn Transfers.list(self) -> List<Progress> {
   for path, queue in @queues {
     invariant every progress in all { @is_true_progress(progress) }
 
-    for at in 0..queue.transfers.size {
-      invariant every progress in all { @is_true_progress(progress) }
-
-      all.push(queue.progress(path, at))
-    }
+    for at in 0..queue.transfers.size { all.push(queue.progress(path, at)) }
   }
 
   all.sorted_by(progress => progress.id)
@@ -459,6 +455,4 @@ pub proof fn not_queued_elsewhere(transfers: Transfers, id: TransferId, handle: 
   require transfers.started.get(id - 1)?.handle == handle
   require every port: PortPath { transfers.carrier(port)?.handle != handle }
   claim transfers.count_of(id) == 0
-
-  prove every port, queue in transfers.queues { transfers.carrier(port)?.handle == queue.handle }
 }

@@ -211,6 +211,8 @@ pub fn disconnect(path: PortPath, edit bus: Bus, edit transfers: Transfers, edit
 
     invariant journal.follows(old journal) and transfers.keeps_carriers(old transfers)
     invariant are_tallied(transfers, journal) and are_present(transfers, journal)
+
+    // A device that has vanished has no transfers left.
     invariant every done in 0..at { transfers.carrier(vanished[done].path) is none }
 
     transfers.end_all(device.path, :aborted, edit journal)
@@ -270,8 +272,6 @@ pub proof fn stays_wired(path: PortPath, top: PortPath, was: Ports, now: Ports) 
     or now.get(hub_of(path))
       == if paths.is_below(hub_of(path), top) { none } else { was.get(hub_of(path)) }
   claim is_wired(path, now)
-
-  prove paths.is_below(path, top) == top.is_prefix_of(hub_of(path))
 }
 
 // Unconfiguring a hub and emptying its branch leaves each port settled. Those below the hub aren't
@@ -329,10 +329,6 @@ proof fn carried_outside(
   }
 
   claim are_carried(transfers, now)
-
-  prove every port: PortPath { is_carried(port, transfers, now) } by {
-    prove is_carried(port, earlier, was)
-  }
 }
 
 // Configuring a device pauses and resumes no transfers.
