@@ -1,9 +1,7 @@
 # Notes
 
 ## Open questions
-The ticket on transfers doesn't settle these, so the answers are ours.
-- **What should a waiting caller get at a shutdown?** We assume that its connection is closed with no reply, since an early `ok` would say that MS had passed with no event.
-- **Should a `wait` go on once its caller has stopped sending?** We assume so, since a script may close its sending side and still read. The server can't tell that from a caller who has left, who therefore keeps a connection's place until the wait ends.
+- **What should `limit` do with a maximum that's less than the hub has already given out?** The ticket says that the reply is `ok` and that every device keeps its state, but then the hub would give out more than it has, against rule 1. We keep rule 1: that `limit` is refused as `over-budget HUB power` or `over-budget HUB bandwidth`, and changes neither maximum. To go lower, unconfigure some devices first.
 
 ## What must always hold
 1. No hub ever gives out more power or bandwidth than it has. A device is configured only if every hub above it can afford it.
@@ -17,6 +15,8 @@ The ticket on transfers doesn't settle these, so the answers are ours.
 9. Only a configured peripheral on the bus has transfers. When I hear that a device has vanished, I've already heard the end of each of its transfers.
 10. A transfer never moves more than its BYTES, nor faster than its device's reserved bandwidth, nor while it's paused.
 11. A waiting caller holds up no other caller, nor a shutdown.
+12. Once `limit` has answered `ok`, the hub has those maximums until another `limit` changes them or it's unplugged. No other hub's maximums change.
+13. `limit` never makes a device vanish, and never ends a transfer. It causes no event and raises no flag.
 
 ## Other rules
 - Callers don't sign in. Whoever can reach the port can use the whole rig, and all callers share one rig.
@@ -41,6 +41,8 @@ The ticket on transfers doesn't settle these, so the answers are ours.
 - A pause loses none of a transfer's running time, not even part of a millisecond. Only the total is rounded.
 - `unconfigure` is refused for a suspended or sleeping peripheral, so it cancels no paused transfer. `cancel` does.
 - A BYTES or MS that's out of range is `bad-arguments`, whatever the handle or the stamp.
+- A waiting caller's connection is closed with no reply at a shutdown, since an early `ok` would say that MS had passed with no event.
+- A `wait` goes on once its caller has stopped sending, since a script may close its sending side and still read. So a caller who has left keeps a connection's place until the wait ends.
 - Lines that are sent behind a `wait` don't end it. They're carried out after its reply.
 - Blank lines get no reply, and a last line with no newline isn't carried out.
 - A connection that begins as HTTP does is closed with no reply, so that a web page can't work the rig.
