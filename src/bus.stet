@@ -29,7 +29,7 @@ pub type Bus {
   claim every device in @devices {
     if device.model.hub is some(hub) { is_within_budget(@devices, device.path, hub.budget) }
   }
-  claim every method { @root_budget == old @root_budget }
+  claim every method except [set_budget] { @root_budget == old @root_budget }
   claim every device in @devices { device.handle <= @last_handle }
   // No two devices share a handle.
   claim every later in 0..@devices.size {
@@ -296,6 +296,17 @@ pub fn Bus.unconfigure(edit self, handle: Handle) {
 
   at = @index_of(handle)
   @devices[at].is_configured = false
+}
+
+// Fails if the hub has already given out more than that. One that's off the bus has given out
+// nothing, and has no budget here to change.
+pub fn Bus.set_budget(edit self, hub: PortPath, budget: Amounts) {
+  @check_budget(hub, budget, Amounts { power: 0, bandwidth: 0 })
+  if hub.is_empty() {
+    @root_budget = budget
+  } else if @devices.find_where(device => device.path == hub) is some(at) {
+    @devices[at].model = @devices[at].model.with_budget(budget)
+  }
 }
 
 // The device is awake, and isn't in a suspended branch.

@@ -67,6 +67,7 @@ pub fn apply(edit rig: Rig, change: Change, run: Run) -> Text {
     :bounce(path, count, gap_ms) => rig.bounce(path, count, gap_ms)
     :sleep(path) => rig.sleep(path)
     :wake(path) => rig.wake(path)
+    :limit(path, limits) => rig.limit(path, limits)
     :configure(handle) => rig.configure(handle)
     :unconfigure(handle) => rig.unconfigure(handle)
     :suspend(handle) => rig.suspend(handle)

@@ -1,7 +1,7 @@
 // Parses a caller's line.
 import ./bounces { BounceCount, GapMs }
 import ./bus { Handle }
-import ./hardware { Amount, Amounts, Hub, Model, PortNumber }
+import ./hardware { Amount, Amounts, Hub, Limits, Model, PortNumber }
 import ./journal { Flag, Stamp }
 import ./paths { PortPath }
 import ./refusal { Refusal }
@@ -21,6 +21,7 @@ pub type Change =
   | bounce(PortPath, BounceCount, GapMs)
   | sleep(PortPath)
   | wake(PortPath)
+  | limit(PortPath, Limits)
   | configure(Handle)
   | unconfigure(Handle)
   | suspend(Handle)
@@ -34,7 +35,7 @@ pub spec fn Change.handle(self) -> Handle? {
     :configure(handle) | :unconfigure(handle) | :suspend(handle) | :resume(handle) => handle
     :transfer(handle, _) => handle
     :plug(_, _) | :unplug(_) | :switch(_, _) | :short(_) | :repair(_) | :bounce(_, _, _) => none
-    :sleep(_) | :wake(_) | :clear(_, _, _) | :cancel(_) => none
+    :sleep(_) | :wake(_) | :limit(_, _) | :clear(_, _, _) | :cancel(_) => none
   }
 }
 
@@ -67,6 +68,12 @@ pub fn parse(line: [u8], run: Run) -> Request {
     "bounce" => :change(parse_bounce(arguments) else fail Refusal.bad_arguments)
     "sleep" => :change(:sleep(parse_path(only(arguments))))
     "wake" => :change(:wake(parse_path(only(arguments))))
+    "limit" => {
+      [hub, ..] = arguments else fail Refusal.bad_arguments
+      :change(
+        :limit(if hub == "root" { [] } else { parse_path(hub) }, parse_limits(arguments[1..]))
+      )
+    }
     "configure" => :change(:configure(run.parse_handle(only(arguments))))
     "unconfigure" => :change(:unconfigure(run.parse_handle(only(arguments))))
     "suspend" => :change(:suspend(run.parse_handle(only(arguments))))
@@ -145,6 +152,14 @@ fn take_hub(edit settings: Map<Text, Amount>) -> Hub? {
   power = try settings.swap_remove("max-power")
   bandwidth = try settings.swap_remove("max-bandwidth")
   Hub { ports, budget: Amounts { power, bandwidth } }
+}
+
+fn parse_limits(words: [Str]) -> Limits {
+  var settings = parse_settings(words)
+  power = settings.swap_remove("max-power")
+  bandwidth = settings.swap_remove("max-bandwidth")
+  if words.is_empty() or not settings.is_empty() { fail Refusal.bad_arguments }
+  Limits { power, bandwidth }
 }
 
 // Reads words such as `power=100`.

@@ -14,6 +14,8 @@ test "the largest numbers that README.md allows are accepted" {
   needs = "power=1000000000 bandwidth=1000000000"
   expect parse("plug 16 hub ports=16 {needs} max-power=1000000000 max-bandwidth=1000000000", run)
     == :change(:plug([16], Model { needs: most, hub: Hub { ports: 16, budget: most } }))
+  expect parse("limit root max-power=1000000000 max-bandwidth=1000000000", run)
+    == :change(:limit([], Limits { power: 1_000_000_000, bandwidth: 1_000_000_000 }))
   expect parse("bounce 1 50 60000", run) == :change(:bounce([1], 50, 60_000))
   expect parse("transfer h1-5e1f09c2 1000000000", run) == :change(:transfer(1, 1_000_000_000))
   expect parse("wait s1-5e1f09c2 60000", run) == :wait(1, 60s)
@@ -25,6 +27,7 @@ test "a word too many is refused" {
     "{each("unplug", "short", "repair", "sleep", "wake", "poll")} 1",
     "switch 1 {each("on", "off")}",
     "bounce 1 3 10",
+    "limit {each("root", "1")} max-power=1",
     "{each("configure", "unconfigure", "suspend", "resume", "ping")} h1-5e1f09c2",
     "clear 1 s1-5e1f09c2 sleep",
     "events s1-5e1f09c2",
@@ -64,6 +67,10 @@ test "a command with the wrong arguments is refused" {
     "bounce 1 3 0",
     "bounce 1 3 60001",
     "unplug",
+    "unplug root",
+    "limit {each("", "root", "1", "max-power=5", "0 max-power=5", "root.1 max-power=5")}",
+    "limit 1 {each("ports=3", "power=5", "max-power=5 ports=3", "max-power=5 max-power=5")}",
+    "limit 1 {each("max-power", "max-bandwidth")}{each("", "=", "=-1", "=1000000001")}",
     "events 7",
     "wait s1-5e1f09c2 {each("", "-1", "5s", "60001")}",
     "wait s1-00000000 60001",

@@ -11,6 +11,7 @@ pub type Refusal =
   | rig_full
   | too_deep
   | no_peripheral
+  | no_hub
   | gone
   | suspended
   | asleep
@@ -31,6 +32,7 @@ pub fn Refusal.reply(self) -> Text {
     :rig_full => "rig-full"
     :too_deep => "too-deep"
     :no_peripheral => "no-peripheral"
+    :no_hub => "no-hub"
     :gone => "gone"
     :suspended => "suspended"
     :asleep => "asleep"

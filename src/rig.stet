@@ -3,7 +3,7 @@
 import shared_state { SharedState, Table, Visitor }
 import ./bounces { BounceCount, Bounces, GapMs }
 import ./bus { Bus, Device, Handle }
-import ./hardware { Hub, Model }
+import ./hardware { Amounts, Hub, Limits, Model }
 import ./journal { Flag, Journal, Stamp, has_vanished }
 import ./paths { PortPath }
 import ./refusal { Refusal }
@@ -31,8 +31,8 @@ pub type Rig {
   claim every path: PortPath {
     if @bounces.is_bouncing(path) { plugged_at(path, @ports) is not none }
   }
-  // **Budgets.** The root keeps the budget that it was given.
-  claim every method { @bus.root_budget == old @bus.root_budget }
+  // **Budgets.** The root keeps the budget that it was given, until a `limit`.
+  claim every method except [limit] { @bus.root_budget == old @bus.root_budget }
   // **Events.** A caller who follows the events knows just what's on the bus.
   claim is_told(@bus, @journal)
   claim every method { (old @journal.history).is_prefix_of(@journal.history) }
@@ -41,7 +41,8 @@ pub type Rig {
   // **Flags.** Only `clear` and `unplug` lower any, and their own claims say which.
   claim every method except [clear, unplug] { @journal.follows(old @journal) }
   // **Visibility.** Whenever a port's device comes, goes or is replaced, its flag is raised anew.
-  claim every method {
+  // A `limit` changes a hub's model, but it's still the same hub.
+  claim every method except [limit] {
     every path: PortPath {
       is_same = plugged_at(path, @ports) == plugged_at(path, old @ports)
         and @bus.at(path)?.handle == (old @bus).at(path)?.handle
@@ -224,6 +225,20 @@ fn Rig.peripheral_at(self, path: PortPath) -> Device {
   device = @bus.device_at(path) else fail Refusal.no_peripheral
   if device.model.hub is not none { fail Refusal.no_peripheral }
   device
+}
+
+// Changes the maximums of the hub at `path`, which is empty for the root. No hub may give out more
+// than it has, so they can't go below what's reserved.
+pub fn Rig.limit(edit self, path: PortPath, limits: Limits) {
+  if path.is_empty() {
+    return @bus.set_budget(path, limits.applied_to(@bus.root_budget))
+  }
+
+  model = @port(path).plugged else fail Refusal.empty
+  hub = model.hub else fail Refusal.no_hub
+  budget = limits.applied_to(hub.budget)
+  @bus.set_budget(path, budget)
+  @ports.at_to_edit(path).plugged = model.with_budget(budget)
 }
 
 // ## What a driver does
