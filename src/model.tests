@@ -34,13 +34,12 @@ pub type PlainRig {
   pub turn: Int = 0,
   pub events: List<Text> = [],
   sockets: Map<Text, Socket>,
+  root_budget: Cost = Cost { power: 1000, bandwidth: 1000 },
   handles: Int = 0,
   jobs: List<Job> = [],  // the transfers that haven't ended, oldest first
   pub readonly last_job: Int = 0,
   now_ms: Int = 0,
 }
-
-const root_budget = Cost { power: 1000, bandwidth: 1000 }
 
 pub fn PlainRig.new() -> PlainRig {
   PlainRig { sockets: Map.of(["1", "2", "3", "4"], port => ("{port}", Socket {})) }
@@ -192,15 +191,37 @@ pub fn PlainRig.as_driver(edit self, action: DriverAction, handle: Int) {
 // Tries it, and takes it back if any hub at all is then overdrawn.
 fn PlainRig.configure(edit self, port: Str) {
   @session(port).is_configured = true
+  if @overdraft() is some(reason) {
+    @session(port).is_configured = false
+    fail Refused { reason }
+  }
+}
+
+// This too is taken back if any hub is then overdrawn.
+pub fn PlainRig.limit(edit self, hub: Str, power: Int?, bandwidth: Int?) {
+  was = copy @budget(hub)
+  if power is some(most) { @budget(hub).power = most }
+  if bandwidth is some(most) { @budget(hub).bandwidth = most }
+  if @overdraft() is some(reason) {
+    @budget(hub) = was
+    fail Refused { reason }
+  }
+}
+
+fn PlainRig.budget(edit self, hub: Str) -> edit Cost fails Refused {
+  if hub == "root" { return @root_budget }
+  edit gadget = @socket(hub).gadget else fail Refused { reason: "empty" }
+  gadget.budget else fail Refused { reason: "no-hub" }
+}
+
+fn PlainRig.overdraft(self) -> Text? {
   for (hub, budget) in @hubs().reversed() {
     used = @used(hub)
-    if used.power > budget.power or used.bandwidth > budget.bandwidth {
-      @session(port).is_configured = false
-      fail Refused {
-        reason: "over-budget {hub} {if used.power > budget.power { "power" } else { "bandwidth" }}",
-      }
-    }
+    if used.power > budget.power { return "over-budget {hub} power" }
+    if used.bandwidth > budget.bandwidth { return "over-budget {hub} bandwidth" }
   }
+
+  none
 }
 
 pub fn PlainRig.transfer(edit self, handle: Int, bytes: Int) {
@@ -271,7 +292,7 @@ fn PlainRig.is_under_suspended_hub(self, port: Str) -> Bool {
 }
 
 fn PlainRig.hubs(self) -> List<(Text, Cost)> {
-  var hubs: List<(Text, Cost)> = [("root", root_budget)]
+  var hubs: List<(Text, Cost)> = [("root", @root_budget)]
   for port in @ports() {
     if @handle_at(port) is not none and @sockets[port].gadget?.budget is some(budget) {
       hubs.push((port, budget))

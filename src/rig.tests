@@ -74,6 +74,19 @@ fn Pair.plug(edit self, port: Str, edit rng: random.Rng) {
   @send(line, plain => plain.plug(port, gadget))
 }
 
+fn Pair.limit(edit self, port: Str, edit rng: random.Rng) {
+  hub = if rng.below(4) == 0 { "root" } else { port }
+  most = draw_cost(edit rng, 400)
+  settings = rng.below(3)
+  power: Int? = if settings == 0 { none } else { most.power }
+  bandwidth: Int? = if settings == 1 { none } else { most.bandwidth }
+
+  var line = "limit {hub}"
+  if power is some(amount) { line.add(" max-power={amount}") }
+  if bandwidth is some(amount) { line.add(" max-bandwidth={amount}") }
+  @send(line, plain => plain.limit(hub, power, bandwidth))
+}
+
 fn Pair.transfer(edit self, handle: Int, bytes: Int) {
   reply = @real.send("transfer h{handle} {bytes}")
   @plain.transfer(handle, bytes) catch refused {
@@ -90,7 +103,7 @@ fn Pair.take_turn(edit self, edit rng: random.Rng) {
   ports = @plain.ports() + ["1.2"]
   port = ports[rng.below(ports.size)]
   handle = (@plain.handle_at(port) else rng.below(20))
-  match rng.below(32) {
+  match rng.below(35) {
     0..=4 => @plug(port, edit rng)
     5..=10 => @send("configure h{handle}", plain => plain.as_driver(:configure, handle))
     11..=13 => {
@@ -123,6 +136,7 @@ fn Pair.take_turn(edit self, edit rng: random.Rng) {
       id = max(@plain.last_job + 1 - rng.below(8), 0)
       @send("cancel t{id}", plain => plain.cancel(id))
     }
+    30..=32 => @limit(port, edit rng)
     else => @poll_or_clear(port, edit rng)
   }
 }
@@ -140,7 +154,7 @@ fn Pair.poll_or_clear(edit self, port: Str, edit rng: random.Rng) {
 test "the rig agrees with the plain one" {
   set_time_limit(120s)
   var rng = random.new(each(0..60)), pair = Pair {}
-  for _ in 0..540 {
+  for _ in 0..600 {
     pair.take_turn(edit rng)
     pair.compare_state()
   }
