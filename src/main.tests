@@ -84,6 +84,22 @@ test "callers that configure at once can't overdraw a hub" with scenarios {
   })
 }
 
+test "a limit that races with a configure can't overdraw a hub" with scenarios {
+  with_server(() => {
+    handle = plug("1 peripheral power=200")
+    lines: List<Text> = [
+      "configure {handle}",
+      "limit root max-power=199",
+      "limit root max-bandwidth=7",
+    ]
+    replies = simulate(only: [], () => tasks.map_index(3, i => send("{i}", lines[i])))
+    expect replies.sorted() == [["err over-budget root power"], ["ok"], ["ok"]]
+
+    power = if replies[0] == ["ok"] { "200/500" } else { "0/199" }
+    expect send("a", "budgets") == ["hub root power={power} bandwidth=0/7", "ok"]
+  })
+}
+
 test "a clear that races with a replug never hides it" with scenarios {
   with_server(() => {
     _ = plug("1 peripheral")

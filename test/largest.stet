@@ -58,6 +58,15 @@ fn try_full_rig(edit connection: listener.Connection) {
   budgets = demand(edit connection, "budgets", 1 + max_devices)
   if word(budgets[0], 2) != "power=1024/2000" { panic("wrong budget: {budgets[0]}") }
 
+  _ = demand(edit connection, "limit root max-power=1024 max-bandwidth=1000000000", 0)
+  for port in ports {
+    _ = demand(edit connection, "limit {port} max-power=1023", 0)
+  }
+
+  if send(edit connection, "limit 16 max-power=1022") != ["err over-budget 16 power"] {
+    panic("a limit overdrew a hub")
+  }
+
   _ = demand(edit connection, "suspend {handle}", 1)
   stamp = word(demand(edit connection, "resume {handle}", 1)[0], 1)
   _ = demand(edit connection, "clear 16 {stamp}", 0)
@@ -103,6 +112,7 @@ fn try_most_transfers(edit connection: listener.Connection) {
   // Each peripheral has seven short transfers behind a long one.
   long_ids = queue_on_each(edit connection, peripherals, 1_000_000_000)
   for _ in 0..7 { _ = queue_on_each(edit connection, peripherals, 1) }
+  _ = demand(edit connection, "limit 1 max-bandwidth=1023", 0)
   _ = demand(edit connection, "transfers", 8 * peripherals.size)
 
   // The short ones start together when the top hub resumes.
