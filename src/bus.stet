@@ -301,12 +301,29 @@ pub fn Bus.unconfigure(edit self, handle: Handle) {
 // Fails if the hub has already given out more than that. One that's off the bus has given out
 // nothing, and has no budget here to change.
 pub fn Bus.set_budget(edit self, hub: PortPath, budget: Amounts) {
+  claim succeeds == (old self).fits(hub, budget)
+  claim if fails { identical(self, old self) }
+  claim @root_budget == if succeeds and hub.is_empty() { budget } else { old @root_budget }
+  claim every port: PortPath {
+    @at(port)
+      == if succeeds and port == hub and (old self).at(port) is some(was) {
+        Device { ..was, model: was.model.with_budget(budget) }
+      } else {
+        (old self).at(port)
+      }
+  }
+
   @check_budget(hub, budget, Amounts { power: 0, bandwidth: 0 })
   if hub.is_empty() {
     @root_budget = budget
   } else if @devices.find_where(device => device.path == hub) is some(at) {
     @devices[at].model = @devices[at].model.with_budget(budget)
   }
+}
+
+// What the hub has given out is within that budget.
+pub spec fn Bus.fits(self, hub: PortPath, budget: Amounts) -> Bool {
+  is_within_budget(@devices, hub, budget)
 }
 
 // The device is awake, and isn't in a suspended branch.

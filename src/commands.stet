@@ -54,6 +54,24 @@ pub fn apply(edit rig: Rig, change: Change, run: Run) -> Text {
       or rig.journal.port_stamp(port) >= (old rig.journal).port_stamp(port)
   }
 
+  // **Maximums.** A hub keeps them until a `limit` names it, or it's unplugged with its branch.
+  claim if succeeds {
+    every hub: PortPath {
+      match change {
+        :limit(path, limits) if path == hub => rig.has_set_limits(old rig, hub, limits)
+        :unplug(path) if path.is_prefix_of(hub) => rig.budget_at(hub) is none
+        else => rig.keeps_budget(old rig, hub)
+      }
+    }
+  }
+
+  // A `limit` disturbs no device or transfer, and has no event or flag.
+  claim if change is :limit(_, _) {
+    rig.has_same_devices(old rig)
+      and identical(rig.transfers, old rig.transfers)
+      and identical(rig.journal, old rig.journal)
+  }
+
   // **Refusals.** If a change had more events than the journal keeps, its draft would be dropped.
   claim if fails and not fails Refusal.events_lost { identical(rig, old rig) }
 

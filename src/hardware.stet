@@ -37,3 +37,7 @@ pub fn Model.kind(self) -> Literal {
 pub fn Model.with_budget(self, budget: Amounts) -> Model {
   Model { ..self, hub: @hub.map(hub => Hub { ..hub, budget }) }
 }
+
+pub spec fn Model.is_same_but_for_budget(self, other: Model) -> Bool {
+  @needs == other.needs and @hub?.ports == other.hub?.ports
+}

@@ -33,6 +33,10 @@ pub type Rig {
   }
   // **Budgets.** The root keeps the budget that it was given, until a `limit`.
   claim every method except [limit] { @bus.root_budget == old @bus.root_budget }
+  // So does any other hub, until it's unplugged. Those two methods' claims say which they change.
+  claim every method except [limit, unplug] {
+    every path: PortPath { @keeps_budget(old self, path) }
+  }
   // **Events.** A caller who follows the events knows just what's on the bus.
   claim is_told(@bus, @journal)
   claim every method { (old @journal.history).is_prefix_of(@journal.history) }
@@ -100,6 +104,16 @@ pub fn new_shared(root: Hub) -> SharedState<Rig> { shared_state.new(Rig(root), R
 pub fn Rig.port_paths(self) -> List<PortPath> { @ports.keys().sorted() }
 
 pub fn Rig.port(self, path: PortPath) -> Port { @ports.get(path) else fail Refusal.no_such_port }
+
+// The maximums of the root, or of a hub that's plugged in, whether or not it's on the bus.
+pub spec fn Rig.budget_at(self, path: PortPath) -> Amounts? {
+  if path.is_empty() { @bus.root_budget } else { plugged_at(path, @ports)?.hub?.budget }
+}
+
+// If `earlier` had a hub at `path`, there's still one with the same maximums.
+pub spec fn Rig.keeps_budget(self, earlier: Rig, path: PortPath) -> Bool {
+  earlier.budget_at(path) is none or @budget_at(path) == earlier.budget_at(path)
+}
 
 fn Rig.device_count(self) -> Int { @ports.count((_, port) => port.plugged is not none) }
 
@@ -230,6 +244,16 @@ fn Rig.peripheral_at(self, path: PortPath) -> Device {
 // Changes the maximums of the hub at `path`, which is empty for the root. No hub may give out more
 // than it has, so they can't go below what's reserved.
 pub fn Rig.limit(edit self, path: PortPath, limits: Limits) {
+  claim succeeds
+    == ((old self).budget_at(path) is some(was) and (old @bus).fits(path, limits.applied_to(was)))
+  claim if succeeds { @has_set_limits(old self, path, limits) }
+
+  // Nothing changes but that hub's maximums.
+  claim identical(self, Rig { ..old self, ports: @ports, bus: @bus })
+  claim path.is_empty() or @bus.root_budget == old @bus.root_budget
+  claim every port: PortPath { port == path or @is_same_at(old self, port) }
+  claim @has_same_devices(old self)
+
   if path.is_empty() {
     return @bus.set_budget(path, limits.applied_to(@bus.root_budget))
   }
@@ -239,6 +263,33 @@ pub fn Rig.limit(edit self, path: PortPath, limits: Limits) {
   budget = limits.applied_to(hub.budget)
   @bus.set_budget(path, budget)
   @ports.at_to_edit(path).plugged = model.with_budget(budget)
+}
+
+// The hub has each maximum that `limits` gives, and otherwise the one that it had in `earlier`.
+pub spec fn Rig.has_set_limits(self, earlier: Rig, path: PortPath, limits: Limits) -> Bool {
+  earlier.budget_at(path) is some(was)
+    and @budget_at(path) is some(budget)
+    and budget.power == (limits.power else was.power)
+    and budget.bandwidth == (limits.bandwidth else was.bandwidth)
+}
+
+// The same devices are plugged in as in `earlier`, and the same ones are on the bus, each with its
+// handle and its state.
+pub spec fn Rig.has_same_devices(self, earlier: Rig) -> Bool {
+  every path: PortPath {
+    if plugged_at(path, earlier.ports) is some(was) {
+      plugged_at(path, @ports) is some(model) and model.is_same_but_for_budget(was)
+    } else {
+      plugged_at(path, @ports) is none
+    }
+  }
+    and every path: PortPath {
+      if earlier.bus.at(path) is some(was) {
+        @bus.at(path) is some(device) and device == Device { ..was, model: device.model }
+      } else {
+        @bus.at(path) is none
+      }
+    }
 }
 
 // ## What a driver does
