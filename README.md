@@ -55,6 +55,7 @@ A request is one line of words. The reply is either `err REASON`, or any number 
 | `bounce PORT COUNT MS` | Opens the contact now and closes it again, COUNT times, with MS milliseconds between edges |
 | `sleep PORT` | Sends a peripheral to sleep |
 | `wake PORT` | Wakes a peripheral, which resumes itself and every suspended hub above it |
+| `limit HUB [max-power=MA] [max-bandwidth=KBPS]` | Changes one or both of a hub's maximums, at once. HUB is `root`, or the port that the hub is plugged into |
 
 | As the driver | |
 |-|-|
@@ -90,8 +91,9 @@ An event is `event STAMP WHAT PORT [HANDLE] [ID moved=N]`, and raises a flag on 
 | `bad-arguments` | A word is missing, unknown or out of range |
 | `no-such-port`, `occupied`, `empty` | The port doesn't exist, already has a device, or has none |
 | `no-peripheral` | The bus has no peripheral at that port, or the handle is a hub's |
+| `no-hub` | `limit` named a port that has a peripheral plugged in |
 | `gone` | The handle names no device, or the ID's transfer has ended or never began |
-| `over-budget HUB power`, `over-budget HUB bandwidth` | This is the nearest hub that can't afford the device |
+| `over-budget HUB power`, `over-budget HUB bandwidth` | This is the nearest hub that can't afford the device. For `limit`, the hub has already given out more than the new maximum |
 | `suspended`, `asleep` | The device can't answer. Resume a branch from the top down |
 | `unconfigured`, `no-bandwidth`, `queue-full` | The peripheral isn't configured, reserves no bandwidth, or already has 8 transfers |
 | `bad-stamp` | The stamp hasn't been given out in this run |
@@ -101,6 +103,11 @@ An event is `event STAMP WHAT PORT [HANDLE] [ID moved=N]`, and raises a flag on 
 | `unknown-command`, `line-too-long`, `server-full` | The server then closes the connection |
 
 A hub has 1 to 16 ports, a path has at most 16 numbers, an amount is at most 1,000,000,000, and a line is at most 512 bytes. A bounce's COUNT is 1 to 50, and its MS is 1 to 60,000. A transfer's BYTES is 1 to 1,000,000,000, and a wait's MS is 0 to 60,000. A connection that's silent for a minute is closed, which doesn't affect the rig. Waiting doesn't count as silence.
+
+### Changing a hub's maximums
+`limit` works on any hub that's plugged in, even if it's suspended, unconfigured or off the bus, and may give it more than the hub above it has. It causes no event, and leaves every device and transfer as it was, so a device that was refused stays unconfigured until the driver asks again. The maximums last until the hub is unplugged, and the root's until the server stops.
+
+A maximum can't go below the USED that `budgets` shows for it, so unconfigure devices first. `limit` is refused as `bad-arguments`, `no-such-port`, `empty`, `no-hub` or `over-budget`, in that order.
 
 ### Transfers
 `transfer` is refused as `ping` would be, and then as `no-peripheral`, `unconfigured`, `no-bandwidth` or `queue-full`, in that order.
@@ -118,11 +125,12 @@ Completions and bounce edges happen in order of time, even while nobody is calli
 These hold within a run, after any commands, completions and bounces in any order.
 
 - **Budgets.** The configured devices below a hub, or the root, never need more power or bandwidth than it has. A device that can answer is only refused `configure` if a hub above it can't afford it, and `unconfigure` always gives its share back.
+- **Maximums.** A `limit` sets the maximums that it gives, and no others. The hub keeps them until another `limit` names it, or until it or a hub above it is unplugged. `limit` succeeds just when there's a hub there, and what that has given out fits the new maximums. It leaves every device with its handle and state, and the transfers, flags and events as they were.
 - **Ports and the bus.** A device is on the bus just when it's plugged in, its contact is closed, its port is on and not shorted, and its hub is configured. A shorted port never has power. That `switch`, `short`, `repair` and `bounce` set the port as asked, and when a bouncing contact is open, are only tested.
 - **Unplugging.** It takes the whole branch away. Every port that's outside the branch keeps its device, switch, short, flags and stamp.
 - **Children first.** A caller who follows the events knows just which handle is at each port, and never hears that a hub has vanished before everything below it has, whatever the cause. The reply to a change lists all its events in order, and `events` gives all that are asked for, if they're among the last 10,000.
 - **Old handles.** No two devices get the same handle. Once a device has vanished, `ping`, `configure`, `unconfigure`, `suspend`, `resume` and `transfer` all refuse its handle as `gone`. `ping` is answered just when the device is there, awake and not in a suspended branch.
-- **Changes are visible.** If a command or a bounce changes what's plugged into a port, or which handle is there, the port's `connection` flag is raised with a new stamp, unless the port itself goes with an unplugged hub. A port's stamp never goes back while the port exists. That trips, suspending, sleep and the ends of transfers raise their flags is only tested.
+- **Changes are visible.** If a command or a bounce changes what's plugged into a port, or which handle is there, the port's `connection` flag is raised with a new stamp, unless the port itself goes with an unplugged hub. A hub with new maximums is still the same hub. A port's stamp never goes back while the port exists. That trips, suspending, sleep and the ends of transfers raise their flags is only tested.
 - **Flags stay up.** Only two things lower a flag: unplugging a hub above its port, and `clear`. A `clear` lowers just the flags that it names, apart from any that were raised after its stamp.
 - **No transfer is lost.** Each one that was started is either listed once by `transfers`, or has had just one event that ends it. That event names its own device, and a `completed` has all its bytes. `cancel` works just when the transfer is listed. That a transfer does complete, when, and in what order, is only tested.
 - **Transfers and hotplugging.** Only a configured peripheral on the bus has transfers, and at most 8. The event that ends each one comes before its device's `vanished`. That it comes just before, oldest first, and says `aborted` is only tested.
@@ -133,7 +141,7 @@ These hold within a run, after any commands, completions and bounces in any orde
 They start from a parsed command, and end at the rig's state and the events in a reply. These are only tested:
 - reading a line, the server's options, and that each command calls the rig's method of that name
 - the words of a reply, including all that `poll`, `changes` and `budgets` show, and which hub an `over-budget` names
-- which refusal a `transfer` gets, and the order and `state` that `transfers` shows
+- which refusal a `transfer` or a `limit` gets, and the order and `state` that `transfers` shows
 - `wait`: when it answers, and that it holds up nobody
 - what `suspend`, `resume`, `sleep` and `wake` do to a device
 - that a command has no effect besides those described, such as a `plug` ending a short, or a `repair` making a device vanish and come back
