@@ -397,7 +397,9 @@ pub fn Rig.unconfigure(edit self, handle: Handle) {
   wiring.disconnect_below(device, edit @bus, edit @transfers, edit @journal)
   proof wiring.carriers_are_present(@transfers, @bus, @journal)
   @transfers.end_all(device.path, :cancelled, edit @journal)
+  spec emptied = @bus
   @bus.unconfigure(handle)
+  proof wiring.carried_when_unconfigured(@transfers, emptied, @bus, device)
   prove every path: PortPath { is_settled(path, @ports, @bounces, @bus) } by {
     wiring.stays_settled(path, @ports, @bounces, old @bus, @bus, device)
   }

@@ -342,6 +342,18 @@ pub proof fn carried_when_configured(transfers: Transfers, was: Bus, now: Bus, d
   }
 }
 
+// Nor does unconfiguring one that has none left.
+pub proof fn carried_when_unconfigured(transfers: Transfers, was: Bus, now: Bus, device: Device) {
+  require are_carried(transfers, was) and was.at(device.path) == device
+  require transfers.carrier(device.path) is none
+  require now.has_put(was, Device { ..device, is_configured: false })
+  claim are_carried(transfers, now)
+
+  prove every port: PortPath { is_carried(port, transfers, now) } by {
+    prove is_carried(port, transfers, was)
+  }
+}
+
 // Suspending and sleep only matter to the transfers in the device's own branch.
 pub proof fn carried_when_updated(
   top: PortPath,
