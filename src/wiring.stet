@@ -192,7 +192,6 @@ pub fn disconnect(path: PortPath, edit bus: Bus, edit transfers: Transfers, edit
 
   proof carriers_are_present(transfers, bus, journal)
   vanished = bus.disconnect(path)
-  prove every device in vanished { bus.is_retired(device.handle) }
   prove every device in vanished {
     every port: PortPath {
       port == device.path or transfers.carrier(port)?.handle != device.handle
@@ -348,10 +347,6 @@ pub proof fn carried_when_unconfigured(transfers: Transfers, was: Bus, now: Bus,
   require transfers.carrier(device.path) is none
   require now.has_put(was, Device { ..device, is_configured: false })
   claim are_carried(transfers, now)
-
-  prove every port: PortPath { is_carried(port, transfers, now) } by {
-    prove is_carried(port, transfers, was)
-  }
 }
 
 // Suspending and sleep only matter to the transfers in the device's own branch.
