@@ -124,25 +124,26 @@ Completions and bounce edges happen in order of time, even while nobody is calli
 ## What's proved
 These hold within a run, after any commands, completions and bounces in any order.
 
-- **Budgets.** The configured devices below a hub, or the root, never need more power or bandwidth than it has. A device that can answer is only refused `configure` if a hub above it can't afford it, and `unconfigure` always gives its share back.
-- **Maximums.** A `limit` sets the maximums that it gives, and no others. The hub keeps them until another `limit` names it, or until it or a hub above it is unplugged. `limit` succeeds just when there's a hub there, and what that has given out fits the new maximums. It leaves every device with its handle and state, and the transfers, flags and events as they were.
+- **Budgets.** The configured devices below a hub, or the root, never need more power or bandwidth than it has. While a device is awake and not in a suspended branch, `configure` is only refused if a hub above it can't afford it, and `unconfigure` always gives its share back.
+- **Maximums.** A `limit` sets the maximums that it gives, and no others. The hub keeps them until another `limit` names it, or until it or a hub above it is unplugged. `limit` succeeds just when it names a hub that has given out no more than the new maximums. It leaves every device with its handle and state, and the transfers, flags and events as they were.
 - **Ports and the bus.** A device is on the bus just when it's plugged in, its contact is closed, its port is on and not shorted, and its hub is configured. A shorted port never has power. That `switch`, `short`, `repair` and `bounce` set the port as asked, and when a bouncing contact is open, are only tested.
 - **Unplugging.** It takes the whole branch away. Every port that's outside the branch keeps its device, switch, short, flags and stamp.
 - **Children first.** A caller who follows the events knows just which handle is at each port, and never hears that a hub has vanished before everything below it has, whatever the cause. The reply to a change lists all its events in order, and `events` gives all that are asked for, if they're among the last 10,000.
 - **Old handles.** No two devices get the same handle. Once a device has vanished, `ping`, `configure`, `unconfigure`, `suspend`, `resume` and `transfer` all refuse its handle as `gone`. `ping` is answered just when the device is there, awake and not in a suspended branch.
 - **Changes are visible.** If a command or a bounce changes what's plugged into a port, or which handle is there, the port's `connection` flag is raised with a new stamp, unless the port itself goes with an unplugged hub. A hub with new maximums is still the same hub. A port's stamp never goes back while the port exists. That trips, suspending, sleep and the ends of transfers raise their flags is only tested.
 - **Flags stay up.** Only two things lower a flag: unplugging a hub above its port, and `clear`. A `clear` lowers just the flags that it names, apart from any that were raised after its stamp.
-- **No transfer is lost.** Each one that was started is either listed once by `transfers`, or has had just one event that ends it. That event names its own device, and a `completed` has all its bytes. `cancel` works just when the transfer is listed. That a transfer does complete, when, and in what order, is only tested.
+- **No transfer is lost.** Each one that was queued is either listed once by `transfers`, or has had just one event that ends it. That event names its own device, and a `completed` has all the bytes that were queued. That a transfer does complete, when, and in what order, is only tested.
 - **Transfers and hotplugging.** Only a configured peripheral on the bus has transfers, and at most 8. The event that ends each one comes before its device's `vanished`. That it comes just before, oldest first, and says `aborted` is only tested.
-- **Speed.** The `moved` of a listing or an event is never more than BYTES, or than the device's reserved bandwidth allows in the transfer's running time. That time grows with the rig's clock, and only while the transfer is its device's oldest and the device is awake and not in a suspended branch. That the rig's clock follows the real one is only tested.
-- **Refusals.** A refused change leaves the rig as it was. The proof leaves out one refusal, of a change with more events than the rig keeps. The server would discard that change, and a test shows that even unplugging a full rig, with every queue full, stays under the limit.
+- **Speed.** The `moved` of a listing or an event is never more than BYTES, or than the device's reserved bandwidth allows in the transfer's running time. That time grows with the rig's clock, and only while the transfer is its device's oldest and the device is awake and not in a suspended branch. The exact value of `moved` before a transfer completes, and that the rig's clock follows the real one, are only tested.
+- **Refusals.** A refused change leaves the rig as it was. The proof leaves out a command that causes over 10,000 events, which the server would undo and refuse as `events-lost`. A test shows that even unplugging a full rig, with every queue full, causes fewer.
 
 ### Where the proofs stop
 They start from a parsed command, and end at the rig's state and the events in a reply. These are only tested:
 - reading a line, the server's options, and that each command calls the rig's method of that name
 - the words of a reply, including all that `poll`, `changes` and `budgets` show, and which hub an `over-budget` names
+- that `transfer` and `cancel` act on the handle, BYTES or ID that they're given
 - which refusal a `transfer` or a `limit` gets, and the order and `state` that `transfers` shows
-- `wait`: when it answers, and that it holds up nobody
+- `wait`: when it answers, with which events, and that it holds up nobody
 - what `suspend`, `resume`, `sleep` and `wake` do to a device
 - that a command has no effect besides those described, such as a `plug` ending a short, or a `repair` making a device vanish and come back
 - connections, and that several callers' commands take effect one at a time
