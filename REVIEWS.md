@@ -19,3 +19,18 @@ In a scratch copy, `stet prove` still passed with all four of these slips. The p
 - `cancel` goes by another ID than the one that it's given.
 - `moved` stays at 0 until a transfer completes.
 - `wait` answers with all the events, whatever its stamp is.
+
+## 2027-01-07, of 4d324a1
+**No bug found.** This looked where the review above didn't. All but the first were tried on the built server.
+
+- **Rules that meet in time.** 200,000 random commands, with listings between them, against a new model that has a clock. The server was a scratch copy whose clock could be set by hand. Every reply agreed, including each `moved`, some 10,000 completions and 4,400 ties among completions and bounce edges. The clock often stopped just on an event, or a microsecond short of it.
+- **A caller who sends thousands of lines at once.** Bursts of `suspend`, `wake`, `limit`, `cancel`, `bounce`, `budgets` and `changes` on a full rig held up another caller for 3 ms at most. Before an unknown command or an overlong line, all 2,000 replies arrived, and no line after it was carried out.
+- **Bounce storms beside full queues.** With 47 to 960 contacts bouncing at gaps of 1 to 50 ms, and 8 transfers on every peripheral, the count of events was exact each time. A caller following 950 such contacts by `wait` missed nothing.
+- **Waiting on a busy server.** While three callers kept listing 16,400 ports and a fourth never read its replies, a completion was never early, and 35 ms late at most. Waiters that had half-closed or reset used no processor time. When the server was full, newcomers got `server-full` and no waiter lost its place.
+- **Slow callers.** Blank lines alone, a line typed over 77 s, half a line behind a 60 s `wait`, and two 40 s waits before a half-close all kept their connections and got their replies.
+- **Options, memory and stopping.** Bad options and a port in use gave clear errors. With `STET_MEMORY=32M`, a full rig was listed and unplugged, and 100 waiters were answered. Memory stayed at 6 MB over 288,000 events. SIGINT and SIGTERM each stopped the server cleanly, during a `wait` and during a storm.
+
+### For the owner to decide
+The question above about `limit` is still open.
+
+**Should a caller who's already waiting ever get `events-lost`?** Eight callers each sent 500 pairs of `unconfigure` and `configure` at once, for hubs with 16 devices. That made over 10,000 events in the 10 ms before a waiter's turn came, and in three runs of six it got `err events-lost`. With four such callers it never did. It isn't counted as a bug, since `wait` answers as `events` does, and the refusal says to poll.
