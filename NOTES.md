@@ -1,10 +1,7 @@
 # Notes
 
-## Open questions
-- **What should `limit` do with a maximum that's less than the hub has already given out?** The ticket says that the reply is `ok` and that every device keeps its state, but then the hub would give out more than it has, against rule 1. We keep rule 1: that `limit` is refused as `over-budget HUB power` or `over-budget HUB bandwidth`, and changes neither maximum. To go lower, unconfigure some devices first.
-
 ## What must always hold
-1. No hub ever gives out more power or bandwidth than it has. A device is configured only if every hub above it can afford it.
+1. No hub ever gives out more power or bandwidth than it has. A device is configured only if every hub above it can afford it. A `limit` below what the hub has given out is refused as `over-budget`, and changes nothing.
 2. When I unplug a hub, everything below it goes too, children first, and nothing else does.
 3. An unplug and replug between two polls is always visible.
 4. Once a device has vanished, its handle never works again.
@@ -19,30 +16,34 @@
 13. `limit` never makes a device vanish, and never ends a transfer. It causes no event and raises no flag.
 
 ## Other rules
-- Callers don't sign in. Whoever can reach the port can use the whole rig, and all callers share one rig.
-- The rig doesn't outlast a restart. It starts empty, and refuses the handles, stamps and transfer IDs of earlier runs. It tells them apart by a random tag, which two runs share once in four billion times.
-- A suspended or sleeping device keeps its share, so that waking can never overdraw a hub.
-- A hub has no power supply of its own.
+
+### Budgets
+- A hub has no power supply of its own. Its own needs count against the hubs above it, and not against its own maximums.
+- A sleeping device keeps its share, as a suspended one does, so that waking can never overdraw a hub.
+- If a hub is short of both power and bandwidth, `over-budget` names power.
+
+### Flags and events
 - Flags belong to the port, and not to a caller. So once one caller clears a replug's flag, another's `changes` leaves that port out, and only `poll` (by its stamp and handle) or `events` shows the replug.
-- A port's flags don't outlast the unplugging of its hub. After the hub is replugged, its ports are at stamp 0 with no flags, even if one had a trip that nobody saw. The replug is flagged on the hub's own port, and the rest is only in `events`.
-- A bounce on a port without power raises no flag. An unplug and replug there does raise one.
-- `wake` resumes the suspended hubs above a peripheral even if it's awake, as a key press would.
-- A silent caller loses its connection after a minute. One that's in a `wait` isn't silent, and its minute starts at the reply.
-- The rig doesn't refuse more bounces than it can play in real time. With hundreds of contacts bouncing every 20 ms or faster, a request can wait a second or two, even an `unplug` that would end them. No edge is skipped.
-- Power and bandwidth are both checked at the nearest hub first, and power before bandwidth.
-- A hub's own needs count against the hubs above it, and not against its own budget. An unconfigured device takes nothing.
+- A hub's ports and their flags last just while it's plugged in, with or without power. After a replug they're at stamp 0 with no flags, even if one had a trip that nobody saw. The replug is flagged on the hub's own port, and the rest is only in `events`.
+- `switch`, `short`, `repair`, `bounce`, `configure` and `unconfigure` raise a flag only by what follows from them, such as a trip, a device vanishing or a transfer ending. So on a port without power a bounce raises none, though an unplug and replug does.
 - Asking for what's already so, such as configuring a configured device, causes no event. It succeeds, unless the command would be refused anyway as `suspended` or `asleep`.
-- `switch`, `short`, `repair`, `configure` and `unconfigure` raise no flag themselves. What follows from them does, such as a trip, a device vanishing or a transfer ending.
-- A hub's ports and their flags last while it's plugged in, even without power.
+
+### Ports and bounces
 - A short and a switch belong to the port, so they outlast an unplug.
-- Plugs, shorts and bounces still take effect below a suspended hub, and don't resume it.
 - The rig doesn't debounce, since that's the driver's job. Each closing of a contact gives a new handle.
 - A new bounce replaces the one in progress on that port, and an unplug ends it. Edges at the same instant go in order of path.
+- The rig doesn't refuse more bounces than it can play in real time. With hundreds of contacts bouncing every 20 ms or faster, a request can wait a second or two, even an `unplug` that would end them. No edge is skipped.
+
+### Suspending and sleep
+- Plugs, shorts and bounces still take effect below a suspended hub, and don't resume it.
+- `wake` resumes the suspended hubs above a peripheral even if it's awake, as a key press would.
 - A pause loses none of a transfer's running time, not even part of a millisecond. Only the total is rounded.
 - `unconfigure` is refused for a suspended or sleeping peripheral, so it cancels no paused transfer. `cancel` does.
+
+### Callers
+- Only an event, its MS or a shutdown ends a `wait`. Lines that are sent behind it are carried out after its reply. It goes on once its caller has stopped sending, since a script may still be reading, so a caller who has left keeps a connection's place until then. A shutdown closes the connection with no reply, since an early `ok` would say that MS had passed with no event.
+- A caller who's already waiting gets `events-lost`, as `events` would, if over 10,000 events come before its reply.
 - A BYTES or MS that's out of range is `bad-arguments`, whatever the handle or the stamp.
-- A waiting caller's connection is closed with no reply at a shutdown, since an early `ok` would say that MS had passed with no event.
-- A `wait` goes on once its caller has stopped sending, since a script may close its sending side and still read. So a caller who has left keeps a connection's place until the wait ends.
-- Lines that are sent behind a `wait` don't end it. They're carried out after its reply.
 - Blank lines get no reply, and a last line with no newline isn't carried out.
 - A connection that begins as HTTP does is closed with no reply, so that a web page can't work the rig.
+- After a restart, the rig refuses the handles, stamps and transfer IDs of earlier runs. It tells them apart by a random tag, which two runs share once in four billion times.

@@ -5,7 +5,7 @@ A TCP server that plays a tree of switchable hubs and pretend peripherals, for t
     stet build
     tmp/main --listen 127.0.0.1:7600
 
-The root hub has 8 ports, 2000 mA and 480000 kbit/s, unless you set `--ports`, `--max-power` or `--max-bandwidth`. The rig is kept in memory. There's no sign-in, so listen only where you trust every caller.
+The root hub has 8 ports, 2000 mA and 480000 kbit/s, unless you set `--ports`, `--max-power` or `--max-bandwidth`. The rig is kept in memory, so it's empty each time the server starts. There's no sign-in, and whoever can reach the server can use the whole rig, so listen only where you trust every caller.
 
 ## A session
 Connect with any line client, such as `nc 127.0.0.1 7600`. Lines marked `>` are the caller's. The tag `5e1f09c2` differs each time the server starts, so use the one that you're given.
@@ -102,7 +102,7 @@ An event is `event STAMP WHAT PORT [HANDLE] [ID moved=N]`, and raises a flag on 
 | `too-deep` | A hub's path has at most 15 numbers, to leave room for its ports |
 | `unknown-command`, `line-too-long`, `server-full` | The server then closes the connection |
 
-A hub has 1 to 16 ports, a path has at most 16 numbers, an amount is at most 1,000,000,000, and a line is at most 512 bytes. A bounce's COUNT is 1 to 50, and its MS is 1 to 60,000. A transfer's BYTES is 1 to 1,000,000,000, and a wait's MS is 0 to 60,000. A connection that's silent for a minute is closed, which doesn't affect the rig. Waiting doesn't count as silence.
+A hub has 1 to 16 ports, a path has at most 16 numbers, an amount is at most 1,000,000,000, and a line is at most 512 bytes. A bounce's COUNT is 1 to 50, and its MS is 1 to 60,000. A transfer's BYTES is 1 to 1,000,000,000, and a wait's MS is 0 to 60,000. A connection that's silent for a minute is closed, which doesn't affect the rig. A caller who's in a `wait` isn't silent, and its minute starts at the reply.
 
 ### Changing a hub's maximums
 `limit` works on any hub that's plugged in, even if it's suspended, unconfigured or off the bus, and may give it more than the hub above it has. It causes no event, and leaves every device and transfer as it was, so a device that was refused stays unconfigured until the driver asks again. The maximums last until the hub is unplugged, and the root's until the server stops.
