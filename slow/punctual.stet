@@ -3,23 +3,10 @@
 //
 //     stet build && PROGRAM=tmp/main PORT=7601 stet run slow/punctual.stet
 import exec
-import net
-import settings
 import server/listener
+import /test/harness { demand, word }
 
 const max_lateness = 5ms
-
-// Returns the first line of a reply that has to succeed.
-fn send(edit connection: listener.Connection, line: Str) -> Text {
-  connection.send("{line}\n")
-  first = connection.read_line(1000).utf8_lossy()
-  if first.starts_with("err ") { panic("`{line}` gave `{first}`") }
-  if first != "ok" {
-    while connection.read_line(1000) != "ok" {}
-  }
-
-  first
-}
 
 fn check_time(what: Str, started: MonotonicTime, expected: Duration) {
   lateness = Clock.monotonic() - started - expected
@@ -28,33 +15,24 @@ fn check_time(what: Str, started: MonotonicTime, expected: Duration) {
 }
 
 fn try_long_waits(edit connection: listener.Connection) {
-  tag = send(edit connection, "plug 1 peripheral bandwidth=8")
-    .trim_prefix("event s1")
-    .first_bytes(9)
-  _ = send(edit connection, "configure h1{tag}")
+  appeared = demand(edit connection, "plug 1 peripheral bandwidth=8", 2)[1]
+  handle = word(appeared, 4)
+  _ = demand(edit connection, "configure {handle}", 0)
 
   var started = Clock.monotonic()
-  _ = send(edit connection, "transfer h1{tag} 55000")
-  if not send(edit connection, "wait s2{tag} 60000").contains("completed") {
-    panic("the transfer didn't complete")
-  }
-
+  _ = demand(edit connection, "transfer {handle} 55000", 1)
+  ended = demand(edit connection, "wait {word(appeared, 1)} 60000", 1)[0]
+  if word(ended, 2) != "completed" { panic("the transfer didn't complete") }
   check_time("the completion", started, 55s)
 
   started = Clock.monotonic()
-  if send(edit connection, "wait s3{tag} 60000") != "ok" { panic("the wait didn't time out") }
+  _ = demand(edit connection, "wait {word(ended, 1)} 60000", 0)
   check_time("the timeout", started, 60s)
 }
 
 fn main() {
-  program = Env.get("PROGRAM") else panic("PROGRAM isn't set")
-  port = settings.port("PORT") else panic("PORT isn't set")
-  command = exec.any_program(program, ["--listen", "127.0.0.1:{port}"])
-  :started(server) = exec.start(command, exec.Start { output: :pipe, error: :inherit })
-    else panic("the server didn't start")
-  if Exec.stream(server, :output)?.next() is none { panic("the server didn't start") }
-
-  socket = net.connect("127.0.0.1", port)
+  server = harness.start(harness.server_command())
+  socket = harness.connect()
   var connection = listener.wrap_outgoing(socket.id(), 70s)
   try_long_waits(edit connection)
   _ = exec.stop(server, :term, 10s)

@@ -1,9 +1,7 @@
-// Connects more callers than the built server has room for. Its path is in PROGRAM, and PORT is a
-// free port.
+// Connects more callers than the built server has room for.
 import exec
 import net
-import settings
-import tasks
+import ./harness
 
 // The server has room for fewer callers than it may open files.
 const max_files = 128
@@ -14,19 +12,14 @@ fn ask(caller: net.Conn) -> Text {
 }
 
 fn main() {
-  program = Env.get("PROGRAM") else panic("PROGRAM isn't set")
-  port = settings.port("PORT") else panic("PORT isn't set")
   line = `ulimit -n "$1" && exec "$0" --listen "$2"`
-  command =
-    exec.any_program("/bin/sh", ["-c", line, copy Str(program), "{max_files}", "127.0.0.1:{port}"])
-  :started(server) = exec.start(command, exec.Start { output: :pipe, error: :inherit })
-    else panic("the server didn't start")
-  if Exec.stream(server, :output)?.next() is none { panic("the server didn't start") }
+  arguments: List<Text> = ["-c", line, harness.program(), "{max_files}", harness.address()]
+  server = harness.start(exec.any_program("/bin/sh", arguments))
 
   var served = List<net.Conn>()
   loop {
     if served.size == max_files { panic("nobody was turned away") }
-    caller = net.connect("127.0.0.1", port)
+    caller = harness.connect()
     reply = ask(caller)
     if reply == "err server-full\n" {
       if caller.next() is not none { panic("a caller who was turned away got more") }

@@ -1,35 +1,11 @@
-// Fills the built server's rig to its limits, and tries each command on it. The server's path is in
-// PROGRAM, and PORT is a free port.
+// Fills the built server's rig to its limits, and tries each command on it.
 import exec
-import net
-import settings
 import tasks
 import server/listener
+import ./harness { demand, send, word }
 
 const hub = "hub ports=16 power=1 bandwidth=1 max-power=1024 max-bandwidth=1024"
 const max_devices = 1024
-
-// Returns the lines of the reply, including its last.
-fn send(edit connection: listener.Connection, line: Str) -> List<Text> {
-  connection.send("{line}\n")
-  var reply = List<Text>()
-  loop {
-    reply.push(connection.read_line(1000).utf8_lossy())
-    if reply[reply.size - 1].words().first() is some("ok" | "err") { return reply }
-  }
-}
-
-// Sends a line that has to succeed with this many lines before its `ok`.
-fn demand(edit connection: listener.Connection, line: Str, size: Int) -> List<Text> {
-  reply = send(edit connection, line)
-  if reply.last() != "ok" or reply.size != size + 1 {
-    panic("`{line}` gave {reply.size} lines, ending with {reply.last_items(1)}")
-  }
-
-  reply
-}
-
-fn word(line: Str, at: Int) -> Text { line.words().get(at) else panic("`{line}` is too short") }
 
 // Returns the ports of a chain of hubs 12 deep, and of as many hubs below that as the rig holds.
 fn hub_ports() -> List<Text> {
@@ -148,14 +124,8 @@ fn try_most_transfers(edit connection: listener.Connection) {
 }
 
 fn main() {
-  program = Env.get("PROGRAM") else panic("PROGRAM isn't set")
-  port = settings.port("PORT") else panic("PORT isn't set")
-  command = exec.any_program(program, ["--listen", "127.0.0.1:{port}", "--ports", "16"])
-  :started(server) = exec.start(command, exec.Start { output: :pipe, error: :inherit })
-    else panic("the server didn't start")
-  if Exec.stream(server, :output)?.next() is none { panic("the server didn't start") }
-
-  socket = net.connect("127.0.0.1", port)
+  server = harness.start(harness.server_command(["--ports", "16"]))
+  socket = harness.connect()
   var connection = listener.wrap_outgoing(socket.id(), 30s)
   try_full_rig(edit connection)
   try_most_transfers(edit connection)

@@ -1,17 +1,13 @@
-// Tries the built server over real sockets. Its path is in PROGRAM, and PORT is a free port.
+// Tries the built server over real sockets.
 import exec
 import net
-import settings
 import tasks
 import unix
+import ./harness
 
 fn main() {
-  program = Env.get("PROGRAM") else panic("PROGRAM isn't set")
-  port = settings.port("PORT") else panic("PORT isn't set")
-  command = exec.any_program(program, ["--listen", "127.0.0.1:{port}"])
-  :started(server) = exec.start(command, exec.Start { output: :pipe, error: :inherit })
-    else panic("the server didn't start")
-  if Exec.stream(server, :output)?.next() is none { panic("the server didn't start") }
+  command = harness.server_command()
+  server = harness.start(command)
 
   :started(second) = exec.start(command, exec.Start {}) else panic("a second server didn't start")
   if tasks.limit_waits(30s, () => exec.wait_for_end(second)) is not :exited(1) {
@@ -19,7 +15,7 @@ fn main() {
   }
 
   var clients = List<net.Conn>(), winners = 0, stamp = ""
-  for _ in 0..100 { clients.push(net.connect("127.0.0.1", port)) }
+  for _ in 0..100 { clients.push(harness.connect()) }
   for client in clients { client.add("plug 1 peripheral\n".bytes) }
   for client in clients {
     reply = client.next() else panic("no reply")
