@@ -1,4 +1,5 @@
 // The rig's behavior, as its callers see it.
+import ./talker { Talker }
 import ./transcript { Caller }
 
 test "a port holds one device at a time" {

@@ -4,7 +4,7 @@
 // puts an exact time between two of them.
 import server/scenarios { checkpoint, wait, write_bytes, write_bytes_until }
 import ./main
-import ./transcript { is_token }
+import ./talker { is_token }
 
 // Tokens are written without the run's tag, and replies without their `ok`.
 data Client { name: Text, tag: Text, took_ms: Int = 0 }

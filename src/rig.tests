@@ -1,6 +1,7 @@
 // Gives the same commands to the real rig and the plain one, and compares them after each.
 import random
 import ./model { BenchAction, Cost, DriverAction, Gadget, PlainRig, Refused, Switch }
+import ./talker { Talker }
 import ./transcript { Caller }
 
 data Pair {

@@ -1,4 +1,5 @@
 // Transfers, as a caller sees them.
+import ./talker { Talker }
 import ./transcript { Caller }
 
 // h1 is a hub at 1, with the peripherals h2 at 1.1 and h3 at 1.2. h2 moves 3 bytes a millisecond,
