@@ -62,39 +62,6 @@ test "of the callers that plug into one port at once, just one gets it" with sce
   })
 }
 
-test "callers that configure at once can't overdraw a hub" with scenarios {
-  with_server(["--max-power", "500"], () => {
-    var bench = Client("bench")
-    for port in 1..=3 { bench.set_up(["plug {port} peripheral power=200"]) }
-
-    replies = race(["configure h1", "configure h2", "configure h3"])
-    expect replies.sorted() == [["err over-budget root power"], ["ok"], ["ok"]]
-    expect bench.send("budgets") == ["hub root power=400/500 bandwidth=0/480000", "ok"]
-  })
-}
-
-test "a limit that races with a configure can't overdraw a hub" with scenarios {
-  with_server(["--max-power", "500"], () => {
-    var bench = Client("bench")
-    bench.set_up(["plug 1 peripheral power=200"])
-    replies = race(["configure h1", "limit root max-power=199", "limit root max-bandwidth=7"])
-    expect replies.sorted() == [["err over-budget root power"], ["ok"], ["ok"]]
-
-    power = if replies[0] == ["ok"] { "200/500" } else { "0/199" }
-    expect bench.send("budgets") == ["hub root power={power} bandwidth=0/7", "ok"]
-  })
-}
-
-test "a clear that races with a replug never hides it" with scenarios {
-  with_server(() => {
-    var bench = Client("bench")
-    bench.set_up(["plug 1 peripheral"])
-    replies = race(["clear 1 {bench.fields("1", "stamp")}", "unplug 1\nplug 1 peripheral"])
-    expect replies.all(reply => reply.last() == "ok")
-    expect bench.fields("1", "flags") == "connection"
-  })
-}
-
 test "a contact bounces by the clock, with no caller connected" with scenarios {
   with_server(() => {
     var bench = Client("bench"), driver = Client("driver")

@@ -37,3 +37,14 @@ fn Caller.carry_out(edit self, line: Str) -> Text {
     :wait(_, _) => panic("only a server can wait")
   }
 }
+
+pub const hub = "hub ports=2 max-power=500 max-bandwidth=500"
+
+// h1 is a hub at 1, with the hub h2 at 1.1 and the peripheral h3 at 1.2. The peripheral h4 is at
+// 1.1.2, and h5 is at 2. Only the hubs are configured.
+pub fn with_tree() -> Caller {
+  var caller = Caller()
+  caller.set_up(["plug 1 {hub}", "configure h1", "plug 1.1 {hub}", "configure h2"])
+  caller.set_up(["plug 1.2 peripheral", "plug 1.1.2 peripheral", "plug 2 peripheral"])
+  caller
+}
