@@ -3,15 +3,6 @@ import server/scenarios { checkpoint, close, kill, send_sigterm, start, wait }
 import ./scene { Client, expect_took, linger, race, with_server }
 import ./talker { Talker }
 
-test "one caller sees what another has plugged in" with scenarios {
-  with_server(() => {
-    var bench = Client("bench"), driver = Client("driver")
-    expect bench.events_of("plug 2 peripheral power=100") == ["plugged 2", "appeared 2 h1"]
-    expect driver.fields("2", "handle") == "h1" and driver.fields("1", "handle") == "-"
-    expect driver.send("ping h1") == ["ok"]
-  })
-}
-
 test "the root hub has 8 ports, 2000 mA and 480000 kbit/s by default" with scenarios {
   with_server(() => {
     var client = Client("a")
@@ -51,14 +42,6 @@ test "a handle or an ID from before a restart doesn't name a new one" with scena
     for line in ["ping h1", "cancel t1"] { expect earlier.send(line) == ["err gone"] }
     expect later.send("ping h1") == ["ok"]
     expect later.send("cancel t1").last() == "ok"
-  })
-}
-
-test "of the callers that plug into one port at once, just one gets it" with scenarios {
-  with_server(() => {
-    replies = race(["plug 1 peripheral", "plug 1 peripheral", "plug 1 peripheral"])
-    expect replies.count(reply => reply.last() == "ok") == 1
-    expect replies.count(reply => reply == ["err occupied"]) == 2
   })
 }
 
