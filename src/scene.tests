@@ -1,7 +1,9 @@
 // Lets a test talk to the real main on a simulated network and clock, where a wait costs nothing
 // and a race can be repeated.
 import tasks
-import server/scenarios { Checkpoint, checkpoint, close, write_bytes, write_bytes_until }
+import server/scenarios {
+  Checkpoint, checkpoint, close, send_sigterm, write_bytes, write_bytes_until,
+}
 import ./main
 import ./talker { Talker, is_token, tagged, untagged_lines }
 import ./tokens { Run }
@@ -78,4 +80,11 @@ pub fn race(lines: [Str]) -> List<List<Text>> {
     var client = copy clients[at]
     client.send(lines[at])
   }))
+}
+
+pub fn expect_prompt_shutdown() {
+  since = checkpoint()
+  send_sigterm()
+  expect since.exit_codes() == [0]
+  expect checkpoint().at - since.at < 1000
 }

@@ -1,4 +1,6 @@
 // Transfers, as a caller sees them.
+import server/scenarios
+import ./scene { Client, race, with_server }
 import ./talker { Talker }
 import ./transcript { Caller }
 
@@ -189,4 +191,15 @@ test "cancelling a paused transfer leaves the next one paused" {
   expect caller.events_of("cancel t1") == ["cancelled 1.1 h2 t1 moved=30"]
   expect caller.wait(1h).is_empty()
   expect caller.send("transfers") == ["transfer t2 1.1 h2 state=paused moved=0/300", "ok"]
+}
+
+test "a transfer ends once, though cancels race with an unplug" with scenarios {
+  with_server(() => {
+    var bench = Client("bench")
+    bench.set_up(["plug 1 peripheral bandwidth=8", "configure h1", "transfer h1 1000000"])
+    replies = race(["cancel t1", "cancel t1", "unplug 1"])
+    expect replies.count(reply => reply[0].contains(" t1 ")) == 1
+    expect bench.send("events").count(line => line.contains(" t1 ")) == 1
+    expect bench.send("transfers") == ["ok"]
+  })
 }
