@@ -1,8 +1,8 @@
-// Long sessions of transfers, waits and limits, against the real main on a simulated clock.
+// A long session of limits, against the real main on a simulated clock.
 //
 // Lines that are sent together follow each other at the same instant. So a `wait` that times out
 // puts an exact time between two of them.
-import server/scenarios { checkpoint, wait, write_bytes, write_bytes_until }
+import server/scenarios { checkpoint, write_bytes, write_bytes_until }
 import ./main
 import ./talker { is_token }
 
@@ -35,133 +35,6 @@ fn Client.send(edit self, lines: [Str]) -> List<Text> {
 // A scene listens on for 150 ms after any reply, even a poll's, and its transit takes 1 to 3 ms. So
 // it can't time a reply that comes sooner than that after another.
 fn Client.expect_took(self, ms: Int) { expect 151 <= @took_ms - ms <= 153 }
-
-fn see_refusals(edit client: Client) {
-  plugged = client.send([
-    "plug 1 hub ports=4 max-power=500 max-bandwidth=12000",
-    "configure h1",
-    "plug 1.1 peripheral bandwidth=24",
-    "plug 1.2 peripheral",
-  ])
-  expect plugged.last() == "event s6 appeared 1.2 h3"
-  expect client.send(["transfer h3 100"]) == ["err unconfigured"]
-  expect client.send(["configure h2", "configure h3", "transfer h3 100"]) == ["err no-bandwidth"]
-  expect client.send(["transfer h1 100"]) == ["err no-peripheral"]
-  expect client.send(["transfer h9 100"]) == ["err gone"]
-  expect client.send(["transfer h2 0"]) == ["err bad-arguments"]
-}
-
-fn see_completions(edit client: Client) {
-  lines: List<Str> = [
-    "transfer h2 1000", "transfer h2 300", "wait s6 100", "transfers", "wait s6 5000", "transfers",
-    "wait s7 5000", "wait s8 200",
-  ]
-  expect client.send(lines) == [
-    "queued t1",
-    "queued t2",
-    "transfer t1 1.1 h2 state=moving moved=300/1000",
-    "transfer t2 1.1 h2 state=waiting moved=0/300",
-    "event s7 completed 1.1 h2 t1 moved=1000",
-    "transfer t2 1.1 h2 state=moving moved=0/300",
-    "event s8 completed 1.1 h2 t2 moved=300",
-  ]
-  client.expect_took(634)
-
-  polled = client.send(["poll 1.1"])
-  expect polled[0].contains(" stamp=s8 flags=connection,transfer ")
-  expect client.send(["clear 1.1 s7 transfer", "poll 1.1"]) == polled
-  expect client.send(["clear 1.1 s8 transfer", "poll 1.1"])[0].contains(" flags=connection ")
-}
-
-fn see_pause(edit client: Client) {
-  expect client.send(["transfer h2 3000", "wait s8 200", "suspend h1"])
-    == ["queued t3", "event s9 suspended 1 h1"]
-  wait(5s)
-  expect client.send(["transfers", "transfer h2 1"])
-    == ["transfer t3 1.1 h2 state=paused moved=600/3000", "err suspended"]
-  expect client.send(["wake 1.1", "wait s10 5000"])
-    == ["event s10 resumed 1 h1", "event s11 completed 1.1 h2 t3 moved=3000"]
-  client.expect_took(800)
-}
-
-fn see_cancels(edit client: Client) {
-  nine: List<Str> = List.filled(9, "transfer h2 3000")
-  expect client.send(nine + ["wait s11 100", "sleep 1.1"])
-    == List.filled_by(8, at => "queued t{4 + at}") + ["err queue-full", "event s12 slept 1.1 h2"]
-  wait(1s)
-  expect client.send(["cancel t4", "cancel t4"])
-    == ["event s13 cancelled 1.1 h2 t4 moved=300", "err gone"]
-
-  events = client.send(["resume h2", "wait s14 50", "unconfigure h2"])
-  expect events[..2] == ["event s14 woke 1.1 h2", "event s15 cancelled 1.1 h2 t5 moved=150"]
-  expect events[2..]
-    == List.filled_by(6, at => "event s{16 + at} cancelled 1.1 h2 t{6 + at} moved=0")
-}
-
-fn see_aborts(edit client: Client) {
-  expect client.send([
-    "configure h2", "transfer h2 3000", "transfer h2 3000", "wait s21 500", "short 1",
-  ])
-    == [
-      "queued t12",
-      "queued t13",
-      "event s22 tripped 1",
-      "event s23 vanished 1.2 h3",
-      "event s24 aborted 1.1 h2 t12 moved=1500",
-      "event s25 aborted 1.1 h2 t13 moved=0",
-      "event s26 vanished 1.1 h2",
-      "event s27 vanished 1 h1",
-    ]
-  expect client.send(["transfers"]).is_empty()
-}
-
-fn see_bounce(edit client: Client) {
-  expect client.send(["plug 2 peripheral bandwidth=8"])
-    == ["event s28 plugged 2", "event s29 appeared 2 h4"]
-  lines: List<Str> = [
-    "bounce 2 2 1000", "wait s30 5000", "wait s31 500", "configure h5", "transfer h5 500",
-    "transfer h5 10",
-  ]
-  expect client.send(lines)
-    == ["event s30 vanished 2 h4", "event s31 appeared 2 h5", "queued t14", "queued t15"]
-  client.expect_took(1500)
-
-  wait(3500ms)
-  expect client.send(["events s31"]) == [
-    "event s32 completed 2 h5 t14 moved=500",
-    "event s33 aborted 2 h5 t15 moved=0",
-    "event s34 vanished 2 h5",
-    "event s35 appeared 2 h6",
-  ]
-}
-
-fn see_another_caller(edit client: Client) {
-  var other = connect("other")
-  expect write_bytes(client.name, client.tagged("wait s35 60000"), 1s).bytes().is_empty()
-  unplugged = other.send(["unplug 2"])
-  expect unplugged == ["event s36 vanished 2 h6", "event s37 unplugged 2"]
-  expect client.exchange("", 1) == unplugged
-  client.expect_took(0)
-
-  expect client.send(["wait s99 5000"]) == ["err bad-stamp"]
-  client.expect_took(0)
-  expect client.send(["wait s37 60000"]).is_empty()
-  client.expect_took(60_000)
-  expect client.send(["poll 2"])[0].starts_with("port 2 stamp=s37 ")
-}
-
-test "a caller starts, pauses, cancels, loses and waits for transfers" with scenarios {
-  scenarios.run(main.main, settings: ["--listen", "127.0.0.1:8090"], () => {
-    var client = connect("driver")
-    see_refusals(edit client)
-    see_completions(edit client)
-    see_pause(edit client)
-    see_cancels(edit client)
-    see_aborts(edit client)
-    see_bounce(edit client)
-    see_another_caller(edit client)
-  })
-}
 
 fn see_retry_after_raising(edit client: Client) {
   plugged = client.send([

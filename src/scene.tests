@@ -33,7 +33,7 @@ pub fn Client.new(name: Str) -> Client {
 fn Client.exchange(edit self, text: Str, reply_count: Int, timeout: Duration) -> List<Text> {
   request = text.split('\n').map(line => tagged(line, @run)).join("\n")
   replies = write_bytes_until(@name, request, timeout, so_far => {
-    so_far.body.lines().count(line => line == "ok" or line.starts_with("err ")) >= reply_count
+    so_far.body.lines().count(line => ends_reply(line)) >= reply_count
   })
 
   @is_closed = replies.is_closed()
@@ -41,6 +41,8 @@ fn Client.exchange(edit self, text: Str, reply_count: Int, timeout: Duration) ->
   expect is_well_formed(received, @run)
   untagged_lines(received, @run)
 }
+
+fn ends_reply(line: Str) -> Bool { line == "ok" or line.starts_with("err ") }
 
 // Checks what `untagged_lines` hides: each line ends with just a newline, and each token has the
 // tag.
@@ -57,19 +59,22 @@ pub Client is Talker {
   fn send(edit self, line: Str) -> List<Text> { @write("{line}\n") }
 }
 
-// Returns the lines of all the replies. The commands follow each other at the same instant, so a
-// `wait` that times out puts an exact time between two of them.
+// Returns the lines of all the replies, apart from each `ok`. The commands follow each other at the
+// same instant, so a `wait` that times out puts an exact time between two of them.
 pub fn Client.send_together(edit self, lines: [Str]) -> List<Text> {
-  @exchange(lines.join("\n") + "\n", lines.size, 70s)
+  replies = @exchange(lines.join("\n") + "\n", lines.size, 70s)
+  expect replies.count(line => ends_reply(line)) == lines.size
+  replies.filter(line => line != "ok")
 }
 
 // Returns the lines that come within `timeout`, without sending anything.
 pub fn Client.receive(edit self, timeout: Duration) -> List<Text> { @exchange("", 1, timeout) }
 
-// Checks that the latest reply was sent `time` after `since`. Transit adds a millisecond or two.
-pub fn expect_took(since: Checkpoint, time: Duration) {
+// Checks that the latest reply was sent `time` after `since`. Transit adds a millisecond or two,
+// and can add another if the replies came in several pieces.
+pub fn expect_took(since: Checkpoint, time: Duration, max_transit: Duration = 2ms) {
   transit = Duration.from_ms(checkpoint().at - since.at) - linger - time
-  expect 1ms <= transit <= 2ms
+  expect 1ms <= transit <= max_transit
 }
 
 // Sends each line from a new caller, all at once, and returns their replies. The test is repeated

@@ -15,6 +15,40 @@ test "a wait of 0 ms answers at once" with scenarios {
   })
 }
 
+test "a stamp that hasn't been given out is refused at once" with scenarios {
+  with_server(() => {
+    var client = Client("a")
+    since = checkpoint()
+    expect client.send("wait s99 5000") == ["err bad-stamp"]
+    expect_took(since, 0s)
+  })
+}
+
+test "the longest wait ends on time, and its caller can go on" with scenarios {
+  with_server(() => {
+    var client = Client("a")
+    client.set_up(["plug 1 peripheral"])
+    since = checkpoint()
+    expect client.send_together(["wait s2 60000"]).is_empty()
+    expect_took(since, 60s)
+    expect client.fields("1", "stamp") == "s2"
+  })
+}
+
+test "a waiting caller hears at once of another caller's change" with scenarios {
+  with_server(() => {
+    var bench = Client("bench"), waiter = Client("waiter")
+    bench.set_up(["plug 1 peripheral"])
+    expect waiter.send("wait s2 60000").is_empty()
+
+    unplugged = bench.send("unplug 1")
+    expect unplugged == ["event s3 vanished 1 h1", "event s4 unplugged 1", "ok"]
+    since = checkpoint()
+    expect waiter.receive(1s) == unplugged
+    expect_took(since, 0s)
+  })
+}
+
 test "an event answers every waiting caller, and a change with no event answers none"
     with scenarios {
   with_server(() => {
