@@ -1,6 +1,6 @@
 // Bouncing contacts.
-import server/scenarios { close, wait }
-import ./scene { Client, linger, with_server }
+import server/scenarios { checkpoint, close, wait }
+import ./scene { Client, expect_took, linger, with_server }
 import ./talker { Talker }
 import ./transcript { Caller, with_tree }
 
@@ -53,5 +53,18 @@ test "a bounce is timed from when it's asked for" with scenarios {
     expect bench.fields("1", "handle") == "-"
     wait(350ms - linger)
     expect bench.fields("1", "handle") == "h2"
+  })
+}
+
+test "a new bounce replaces the old" with scenarios {
+  with_server(() => {
+    var bench = Client("bench")
+    bench.set_up(["plug 1 peripheral"])
+    expect bench.send("bounce 1 5 60000") == ["event s3 vanished 1 h1", "ok"]
+
+    since = checkpoint()
+    expect bench.send_together(["bounce 1 1 200", "wait s3 5000"]) == ["event s4 appeared 1 h2"]
+    expect_took(since, 200ms)
+    expect bench.send_together(["wait s4 60000"]).is_empty()
   })
 }

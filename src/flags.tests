@@ -25,6 +25,16 @@ test "an unplug and replug is flagged even while the port is off" {
   expect caller.fields("1", "flags handle") == "connection -"
 }
 
+test "a bounce without power raises no flag" {
+  var caller = Caller()
+  caller.set_up(["plug 1 peripheral", "switch 1 off", "clear 1 s3"])
+  expect caller.events_of("bounce 1 2 50").is_empty()
+  expect caller.wait(500ms).is_empty()
+  expect caller.send("poll 1")[0]
+    == "port 1 stamp=s3 flags=none switch=off short=no plugged=peripheral"
+  expect caller.events_of("switch 1 on") == ["appeared 1 h2"]
+}
+
 test "a replug between a poll and its clear stays flagged" {
   var caller = Caller()
   caller.set_up(["plug 1 peripheral"])
@@ -71,4 +81,16 @@ test "a hub's ports keep their flags while it's dead, and a new hub's start with
 
   caller.set_up(["unplug 1", "plug 1 {hub}"])
   expect caller.fields("1.1", "stamp flags") == "s0 none"
+}
+
+test "a trip that nobody saw goes with its hub, and stays in the events" {
+  var caller = Caller()
+  caller.set_up(["plug 2 {hub}", "configure h1", "plug 2.1 peripheral", "suspend h1", "short 2.1"])
+  caller.set_up(["unplug 2", "plug 2 {hub}"])
+  expect caller.send("poll 2.1")[0]
+    == "port 2.1 stamp=s0 flags=none switch=on short=no plugged=none"
+  expect caller.fields("2", "stamp flags handle suspended") == "s11 connection,suspend h3 no"
+  expect caller.events_of("events s5") == [
+    "tripped 2.1", "vanished 2.1 h2", "vanished 2 h1", "unplugged 2", "plugged 2", "appeared 2 h3",
+  ]
 }

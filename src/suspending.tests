@@ -24,6 +24,13 @@ test "a replug below a suspended hub is still seen, and doesn't resume it" {
   expect caller.send("ping h3") == ["err gone"]
 }
 
+test "a short below a suspended hub trips, and doesn't resume it" {
+  var caller = with_tree()
+  caller.set_up(["suspend h1"])
+  expect caller.events_of("short 1.2") == ["tripped 1.2", "vanished 1.2 h3"]
+  expect caller.send("ping h1") == ["err suspended"]
+}
+
 test "a sleeping peripheral keeps its share of the budget, and the driver can wake it" {
   var caller = Caller()
   caller.set_up(["plug 1 peripheral power=600", "plug 2 peripheral power=600", "configure h1"])

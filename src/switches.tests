@@ -30,3 +30,15 @@ test "a short on a dead port waits for power" {
   expect caller.events_of("short 1.1").is_empty()
   expect caller.events_of("configure h1") == ["tripped 1.1", "appeared 1.2 h2"]
 }
+
+test "a short and a switch outlast an unplug" {
+  var caller = Caller()
+  caller.set_up(["plug 1 peripheral", "short 1", "unplug 1"])
+  expect caller.send("plug 1 peripheral bandwidth=8") == ["event s6 plugged 1", "ok"]
+  expect caller.send("poll 1")[0]
+    == "port 1 stamp=s6 flags=connection,overcurrent switch=off short=yes plugged=peripheral"
+  expect caller.events_of("switch 1 on") == ["tripped 1"]
+
+  caller.set_up(["repair 1"])
+  expect caller.events_of("switch 1 on") == ["appeared 1 h2"]
+}

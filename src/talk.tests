@@ -27,6 +27,14 @@ test "a line that isn't a command closes the connection" with scenarios {
   })
 }
 
+test "a web page can't work the rig" with scenarios {
+  with_server(() => {
+    var page = Client("page"), driver = Client("driver")
+    expect page.send("POST / HTTP/1.1\r\n\r\nplug 3 peripheral").is_empty() and page.is_closed
+    expect driver.fields("3", "stamp plugged") == "s0 none"
+  })
+}
+
 test "a caller who's silent for a minute is dropped, and the rig stays as it was" with scenarios {
   with_server(() => {
     var bench = Client("bench"), driver = Client("driver")

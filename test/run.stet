@@ -5,6 +5,23 @@ import tasks
 import unix
 import ./harness
 
+// A scene can't close just its sending side, so this is tried here.
+fn try_unfinished_line() {
+  caller = harness.connect()
+  caller.add("poll 9\nplug 3 peripheral".bytes)
+  Net.shutdown(caller)
+  if caller.next()?.utf8_lossy() != "err no-such-port\n" or caller.next() is not none {
+    panic("just the line with a newline should be answered")
+  }
+
+  other = harness.connect()
+  other.add("poll 3\n".bytes)
+  polled = other.next() else panic("no reply")
+  if not (polled.contains(" stamp=s0-") and polled.contains(" plugged=none")) {
+    panic("a last line with no newline was carried out")
+  }
+}
+
 fn main() {
   command = harness.server_command()
   server = harness.start(command)
@@ -13,6 +30,8 @@ fn main() {
   if tasks.limit_waits(30s, () => exec.wait_for_end(second)) is not :exited(1) {
     panic("a taken port should give the exit code 1")
   }
+
+  try_unfinished_line()
 
   var clients = List<net.Conn>(), winners = 0, stamp = ""
   for _ in 0..100 { clients.push(harness.connect()) }
