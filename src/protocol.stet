@@ -9,6 +9,7 @@ import ./tokens { Run }
 import ./transfers { ByteCount, TransferId }
 
 type WaitMs = Int where 0 <= it <= 60_000
+type Settings = Map<Text, Amount>
 
 pub type Request = change(Change) | query(Query) | wait(seen: Stamp, timeout: Duration)
 
@@ -65,15 +66,10 @@ pub fn parse(line: [u8], run: Run) -> Request {
     }
     "short" => :change(:short(parse_path(only(arguments))))
     "repair" => :change(:repair(parse_path(only(arguments))))
-    "bounce" => :change(parse_bounce(arguments) else fail Refusal.bad_arguments)
+    "bounce" => :change(parse_bounce(arguments))
     "sleep" => :change(:sleep(parse_path(only(arguments))))
     "wake" => :change(:wake(parse_path(only(arguments))))
-    "limit" => {
-      [hub, ..] = arguments else fail Refusal.bad_arguments
-      :change(
-        :limit(if hub == "root" { [] } else { parse_path(hub) }, parse_limits(arguments[1..]))
-      )
-    }
+    "limit" => :change(parse_limit(arguments))
     "configure" => :change(:configure(run.parse_handle(only(arguments))))
     "unconfigure" => :change(:unconfigure(run.parse_handle(only(arguments))))
     "suspend" => :change(:suspend(run.parse_handle(only(arguments))))
@@ -82,11 +78,7 @@ pub fn parse(line: [u8], run: Run) -> Request {
       [port, stamp, ..] = arguments else fail Refusal.bad_arguments
       :change(:clear(parse_path(port), run.parse_stamp(stamp), parse_flags(arguments[2..])))
     }
-    "transfer" => {
-      [handle, count] = arguments else fail Refusal.bad_arguments
-      bytes = ByteCount.of(parse_number(count)) else fail Refusal.bad_arguments
-      :change(:transfer(run.parse_handle(handle), bytes))
-    }
+    "transfer" => :change(parse_transfer(arguments, run))
     "cancel" => :change(:cancel(run.parse_transfer(only(arguments))))
     "poll" if arguments.is_empty() => :query(:poll_all)
     "poll" => :query(:poll(parse_path(only(arguments))))
@@ -97,11 +89,7 @@ pub fn parse(line: [u8], run: Run) -> Request {
     "events" if arguments.is_empty() => :query(:events(none))
     "events" => :query(:events(run.parse_stamp(only(arguments))))
     "ping" => :query(:ping(run.parse_handle(only(arguments))))
-    "wait" => {
-      [stamp, timeout] = arguments else fail Refusal.bad_arguments
-      ms = WaitMs.of(parse_number(timeout)) else fail Refusal.bad_arguments
-      :wait(run.parse_stamp(stamp), Duration.from_ms(ms))
-    }
+    "wait" => parse_wait(arguments, run)
     else => fail Refusal.unknown_command
   }
 }
@@ -115,13 +103,25 @@ fn parse_path(word: Str) -> PortPath { paths.parse(word) else fail Refusal.bad_a
 
 fn parse_number(word: Str) -> Int { word.parse_digits(10) else fail Refusal.bad_arguments }
 
-fn parse_bounce(arguments: [Str]) -> Change? {
-  [port, count, gap_ms] = arguments else return none
-  :bounce(
-    try paths.parse(port),
-    try BounceCount.of(try count.parse_digits(10)),
-    try GapMs.of(try gap_ms.parse_digits(10)),
-  )
+fn parse_bounce(arguments: [Str]) -> Change {
+  [port, times, gap] = arguments else fail Refusal.bad_arguments
+  count = BounceCount.of(parse_number(times)) else fail Refusal.bad_arguments
+  gap_ms = GapMs.of(parse_number(gap)) else fail Refusal.bad_arguments
+  :bounce(parse_path(port), count, gap_ms)
+}
+
+// The number is read first, so that a bad one is `bad-arguments` even with an earlier run's handle.
+fn parse_transfer(arguments: [Str], run: Run) -> Change {
+  [handle, count] = arguments else fail Refusal.bad_arguments
+  bytes = ByteCount.of(parse_number(count)) else fail Refusal.bad_arguments
+  :transfer(run.parse_handle(handle), bytes)
+}
+
+// The number is read first, so that a bad one is `bad-arguments` even with an earlier run's stamp.
+fn parse_wait(arguments: [Str], run: Run) -> Request {
+  [stamp, timeout] = arguments else fail Refusal.bad_arguments
+  ms = WaitMs.of(parse_number(timeout)) else fail Refusal.bad_arguments
+  :wait(run.parse_stamp(stamp), Duration.from_ms(ms))
 }
 
 // Naming no flags means all of them.
@@ -139,7 +139,7 @@ fn parse_model(kind: Str, words: [Str]) -> Model {
 
   hub: Hub? = match kind {
     "peripheral" => none
-    "hub" => take_hub(edit settings) else fail Refusal.bad_arguments
+    "hub" => take_hub(edit settings)
     else => fail Refusal.bad_arguments
   }
 
@@ -147,29 +147,36 @@ fn parse_model(kind: Str, words: [Str]) -> Model {
   Model { needs, hub }
 }
 
-fn take_hub(edit settings: Map<Text, Amount>) -> Hub? {
-  ports = try PortNumber.of(try settings.swap_remove("ports"))
-  power = try settings.swap_remove("max-power")
-  bandwidth = try settings.swap_remove("max-bandwidth")
+fn take_hub(edit settings: Settings) -> Hub {
+  count = settings.swap_remove("ports") else fail Refusal.bad_arguments
+  ports = PortNumber.of(count) else fail Refusal.bad_arguments
+  Limits { power: some(power), bandwidth: some(bandwidth) } =
+    take_limits(edit settings) else fail Refusal.bad_arguments
   Hub { ports, budget: Amounts { power, bandwidth } }
 }
 
-fn parse_limits(words: [Str]) -> Limits {
-  var settings = parse_settings(words)
-  power = settings.swap_remove("max-power")
-  bandwidth = settings.swap_remove("max-bandwidth")
-  if words.is_empty() or not settings.is_empty() { fail Refusal.bad_arguments }
-  Limits { power, bandwidth }
+fn parse_limit(arguments: [Str]) -> Change {
+  [hub, _, ..] = arguments else fail Refusal.bad_arguments
+  var settings = parse_settings(arguments[1..])
+  limits = take_limits(edit settings)
+  if not settings.is_empty() { fail Refusal.bad_arguments }
+  :limit(if hub == "root" { [] } else { parse_path(hub) }, limits)
+}
+
+fn take_limits(edit settings: Settings) -> Limits {
+  Limits {
+    power: settings.swap_remove("max-power"),
+    bandwidth: settings.swap_remove("max-bandwidth"),
+  }
 }
 
 // Reads words such as `power=100`.
-fn parse_settings(words: [Str]) -> Map<Text, Amount> {
-  var settings = Map<Text, Amount>()
+fn parse_settings(words: [Str]) -> Settings {
+  var settings: Settings = Map()
   for word in words {
-    (name, value) = word.cut('=')
-    number = value?.parse_digits(10) else fail Refusal.bad_arguments
+    (name, some(value)) = word.cut('=') else fail Refusal.bad_arguments
     if settings.has(name) { fail Refusal.bad_arguments }
-    settings[name] = Amount.of(number) else fail Refusal.bad_arguments
+    settings[name] = Amount.of(parse_number(value)) else fail Refusal.bad_arguments
   }
 
   settings
