@@ -54,10 +54,6 @@ pub fn Bounces.next_edge(self) -> MonotonicTime {
   @contacts.first()?.next_edge else MonotonicTime.distant_future()
 }
 
-fn Bounces.has_due_edge(self, now: MonotonicTime) -> Bool {
-  @contacts.first() is some(bounce) and bounce.next_edge <= now
-}
-
 // Carries out the earliest edge that's due, and returns its port.
 pub fn Bounces.take_due_edge(edit self, now: MonotonicTime) -> PortPath? {
   claim every port: PortPath { result == port or @is_open(port) == (old self).is_open(port) }
@@ -65,7 +61,7 @@ pub fn Bounces.take_due_edge(edit self, now: MonotonicTime) -> PortPath? {
     if result == port or @is_bouncing(port) { (old self).is_bouncing(port) }
   }
 
-  if not @has_due_edge(now) { return none }
+  if @next_edge() > now { return none }
 
   var bounce = @contacts.remove(0)
   bounce.edges_left -= 1

@@ -4,7 +4,7 @@ import shared_state { SharedState, Table, Visitor }
 import ./bounces { BounceCount, Bounces, GapMs }
 import ./bus { Bus, Device, Handle }
 import ./hardware { Amounts, Hub, Limits, Model }
-import ./journal { Flag, Journal, Stamp, has_vanished }
+import ./journal { Flag, Journal, Stamp }
 import ./paths { PortPath }
 import ./refusal { Refusal }
 import ./transfers { ByteCount, TransferId, Transfers, are_tallied }
@@ -65,8 +65,9 @@ pub type Rig {
     if fails { identical(self, old self) }
   }
 
-// **Transfers.** When a caller hears that a device has vanished, it has already heard the end of
-// each transfer that was started on it.
+// **Transfers and hotplugging.** When a caller hears that a device has vanished, it has already
+// heard the end of each transfer that was started on it. Nothing calls this, since it's the proof
+// of that promise in README.md, and not a step toward another.
 pub proof fn ends_are_heard_first(rig: Rig, at: Size, id: TransferId) {
   require rig.transfers.started.get(id - 1) is some(start)
     and rig.journal.history.get(at) is some(event)
@@ -215,30 +216,6 @@ pub fn Rig.bounce(edit self, path: PortPath, count: BounceCount, gap_ms: GapMs) 
   if @port(path).plugged is none { fail Refusal.empty }
   @bounces.start(path, count, gap_ms, @transfers.now)
   settle(path, edit @ports, @bounces, edit @bus, edit @transfers, edit @journal)
-}
-
-pub fn Rig.sleep(edit self, path: PortPath) { @set_asleep(@peripheral_at(path), true) }
-
-// A peripheral that wakes also resumes whatever is suspended between it and the root.
-pub fn Rig.wake(edit self, path: PortPath) {
-  claim succeeds == ((old @bus).at(path) is some(device) and device.model.hub is none)
-
-  peripheral = @peripheral_at(path)
-  suspended = @bus.suspended_on_way_to(path)
-  prove every device in suspended { @bus.at(device.path) == device }
-  for device in suspended { @set_suspended(device, false) }
-
-  @set_asleep(peripheral, false)
-}
-
-fn Rig.peripheral_at(self, path: PortPath) -> Device {
-  claim succeeds == (@bus.at(path) is some(device) and device.model.hub is none)
-  claim if succeeds { @bus.at(path) == result and result.path == path }
-
-  _ = @port(path)
-  device = @bus.device_at(path) else fail Refusal.no_peripheral
-  if device.model.hub is not none { fail Refusal.no_peripheral }
-  device
 }
 
 // Changes the maximums of the hub at `path`, which is empty for the root. No hub may give out more
@@ -405,15 +382,6 @@ pub fn Rig.unconfigure(edit self, handle: Handle) {
   }
 }
 
-pub fn Rig.suspend(edit self, handle: Handle) { @set_suspended(@reach_port(handle), true) }
-
-// This also wakes a sleeping peripheral.
-pub fn Rig.resume(edit self, handle: Handle) {
-  device = @reach_port(handle)
-  @set_suspended(device, false)
-  @set_asleep(device, false)
-}
-
 pub fn Rig.transfer(edit self, handle: Handle, bytes: ByteCount) -> TransferId {
   @transfers.start(@reach(handle), bytes)
 }
@@ -483,6 +451,39 @@ pub fn Rig.catch_up(edit self, now: MonotonicTime) {
 }
 
 // ## Suspending and sleep
+
+pub fn Rig.suspend(edit self, handle: Handle) { @set_suspended(@reach_port(handle), true) }
+
+// This also wakes a sleeping peripheral.
+pub fn Rig.resume(edit self, handle: Handle) {
+  device = @reach_port(handle)
+  @set_suspended(device, false)
+  @set_asleep(device, false)
+}
+
+pub fn Rig.sleep(edit self, path: PortPath) { @set_asleep(@peripheral_at(path), true) }
+
+// A peripheral that wakes also resumes whatever is suspended between it and the root.
+pub fn Rig.wake(edit self, path: PortPath) {
+  claim succeeds == ((old @bus).at(path) is some(device) and device.model.hub is none)
+
+  peripheral = @peripheral_at(path)
+  suspended = @bus.suspended_on_way_to(path)
+  prove every device in suspended { @bus.at(device.path) == device }
+  for device in suspended { @set_suspended(device, false) }
+
+  @set_asleep(peripheral, false)
+}
+
+fn Rig.peripheral_at(self, path: PortPath) -> Device {
+  claim succeeds == (@bus.at(path) is some(device) and device.model.hub is none)
+  claim if succeeds { @bus.at(path) == result and result.path == path }
+
+  _ = @port(path)
+  device = @bus.device_at(path) else fail Refusal.no_peripheral
+  if device.model.hub is not none { fail Refusal.no_peripheral }
+  device
+}
 
 fn Rig.set_suspended(edit self, device: Device, is_suspended: Bool) {
   proved require @bus.at(device.path)?.handle == device.handle
