@@ -1,4 +1,7 @@
 // The devices that a driver can see, their handles, and the budgets that they share.
+//
+// A name that ends in `_spec` says, for claims, what the code of that name has to work out. The two
+// are written separately, so that one slip can't change both.
 import ./hardware { Amounts, Model, Resource }
 import ./paths { PortPath, hub_of, is_below, is_within }
 import ./refusal { Refusal }
@@ -43,7 +46,7 @@ pub type Bus {
   }
   // No device outlives the hub that it's plugged into.
   claim every device in @devices {
-    device.path.size == 1 or any hub in @devices { hub.supplies(device.path) }
+    device.path.size == 1 or any hub in @devices { hub.feeds(device.path) }
   }
   // **Old handles.** A handle that's in use either was already, at the same port, or is higher than
   // any that was ever given out.
@@ -75,17 +78,8 @@ pub spec fn Bus.follows(self, earlier: Bus) -> Bool {
 }
 
 spec fn is_within_budget(devices: [Device], hub: PortPath, budget: Amounts) -> Bool {
-  load(devices, hub, :power) <= budget.power and load(devices, hub, :bandwidth) <= budget.bandwidth
-}
-
-// What the configured devices below a hub take between them. This doesn't call `Amounts.get`, as
-// the code does, since a slip there would then change the claims too.
-spec fn load(devices: [Device], hub: PortPath, resource: Resource) -> Int {
-  devices.sum(device => {
-    is_counted = device.is_configured and hub.is_prefix_of(device.path) and hub != device.path
-    needs = device.model.needs
-    if not is_counted { 0 } else if resource is :power { needs.power } else { needs.bandwidth }
-  })
+  used_spec(devices, hub, :power) <= budget.power
+    and used_spec(devices, hub, :bandwidth) <= budget.bandwidth
 }
 
 pub fn Bus.new(root_budget: Amounts) -> Bus {
@@ -105,11 +99,6 @@ pub spec fn Bus.at(self, port: PortPath) -> Device? {
   }
 
   @devices.first_where(device => device.path == port)
-}
-
-// The hub that has this port is the root, or is on the bus and configured.
-pub spec fn Bus.is_fed(self, port: PortPath) -> Bool {
-  port.size == 1 or (port.size > 1 and @at(hub_of(port)) is some(hub) and hub.is_configured)
 }
 
 // Every hub on the way to a device is on the bus, and configured.
@@ -142,20 +131,24 @@ pub fn Bus.device(self, handle: Handle) -> Device {
   @devices[@index_of(handle)]
 }
 
-// Returns whether the hub that has this port is working. A hub's ports are dead until it's
-// configured.
-pub fn Bus.supplies(self, port: PortPath) -> Bool {
-  claim result == @is_fed(port)
-
-  port.size == 1 or @devices.any(hub => hub.supplies(port))
+// The hub that has this port is the root, or is on the bus and configured.
+pub spec fn Bus.is_fed_spec(self, port: PortPath) -> Bool {
+  port.size == 1 or (port.size > 1 and @at(hub_of(port)) is some(hub) and hub.is_configured)
 }
 
-fn Device.supplies(self, port: PortPath) -> Bool {
+// A hub's ports are dead until it's configured.
+pub fn Bus.is_fed(self, port: PortPath) -> Bool {
+  claim result == @is_fed_spec(port)
+
+  port.size == 1 or @devices.any(hub => hub.feeds(port))
+}
+
+fn Device.feeds(self, port: PortPath) -> Bool {
   @is_configured and port.size == @path.size + 1 and is_within(port, @path)
 }
 
 pub fn Bus.connect(edit self, path: PortPath, model: Model) -> Handle {
-  proved require @is_fed(path) and @at(path) is none
+  proved require @is_fed_spec(path) and @at(path) is none
   claim @has_put(old self, Device { handle: result, path, model })
 
   prove every device in @devices { not is_within(device.path, path) } by {
@@ -188,8 +181,8 @@ pub fn Bus.disconnect(edit self, path: PortPath) -> List<Device> {
 
   prove every hub: PortPath {
     every resource: Resource {
-      load(@devices.filter(device => not is_within(device.path, path)), hub, resource)
-        <= load(@devices, hub, resource)
+      used_spec(@devices.filter(device => not is_within(device.path, path)), hub, resource)
+        <= used_spec(@devices, hub, resource)
     }
   } by {
     removal_frees(@devices, path, hub, resource)
@@ -209,8 +202,8 @@ fn Bus.branch(self, top: PortPath) -> List<Device> {
 }
 
 proof fn removal_frees(devices: [Device], top: PortPath, hub: PortPath, resource: Resource) {
-  claim load(devices.filter(device => not is_within(device.path, top)), hub, resource)
-    <= load(devices, hub, resource)
+  claim used_spec(devices.filter(device => not is_within(device.path, top)), hub, resource)
+    <= used_spec(devices, hub, resource)
 }
 
 spec fn is_children_first(devices: [Device]) -> Bool {
@@ -219,9 +212,19 @@ spec fn is_children_first(devices: [Device]) -> Bool {
   }
 }
 
+// What the configured devices below a hub take between them. This doesn't call `Amounts.get`, as
+// the code does, since a slip there would then change the claims too.
+spec fn used_spec(devices: [Device], hub: PortPath, resource: Resource) -> Int {
+  devices.sum(device => {
+    is_counted = device.is_configured and hub.is_prefix_of(device.path) and hub != device.path
+    needs = device.model.needs
+    if not is_counted { 0 } else if resource is :power { needs.power } else { needs.bandwidth }
+  })
+}
+
 // Returns how much of a hub's budget is taken.
 pub fn Bus.used(self, hub: PortPath, resource: Resource) -> Int {
-  claim result == load(@devices, hub, resource)
+  claim result == used_spec(@devices, hub, resource)
 
   @devices.sum(device => {
     if device.is_configured and is_below(device.path, hub) {
@@ -237,7 +240,7 @@ pub fn Bus.configure(edit self, handle: Handle) {
   // A device is only refused if there's a hub that can't afford it.
   claim every device in old @devices {
     if device.handle == handle {
-      succeeds == (device.is_configured or (old self).can_afford(device))
+      succeeds == (device.is_configured or (old self).hubs_above_can_afford(device))
     }
   }
 
@@ -257,29 +260,31 @@ pub fn Bus.configure(edit self, handle: Handle) {
 
   for above in reverse @devices {
     if above.model.hub is some(hub) and is_below(device.path, above.path) {
-      @check_budget(above.path, hub.budget, device.model.needs)
+      @check_has_spare(above.path, hub.budget, device.model.needs)
     }
   }
 
-  @check_budget([], @root_budget, device.model.needs)
+  @check_has_spare([], @root_budget, device.model.needs)
   @devices[at].is_configured = true
 }
 
-pub spec fn Bus.can_afford(self, device: Device) -> Bool {
-  @has_room([], @root_budget, device.model.needs) and every above in @devices {
+// Each hub above the device, including the root, has the device's needs to spare.
+pub spec fn Bus.hubs_above_can_afford(self, device: Device) -> Bool {
+  @has_spare_spec([], @root_budget, device.model.needs) and every above in @devices {
     if above.model.hub is some(hub) and is_below(device.path, above.path) {
-      @has_room(above.path, hub.budget, device.model.needs)
+      @has_spare_spec(above.path, hub.budget, device.model.needs)
     }
   }
 }
 
-spec fn Bus.has_room(self, hub: PortPath, budget: Amounts, needs: Amounts) -> Bool {
-  load(@devices, hub, :power) + needs.power <= budget.power
-    and load(@devices, hub, :bandwidth) + needs.bandwidth <= budget.bandwidth
+// This one hub could give out `needs` on top of what it already has.
+spec fn Bus.has_spare_spec(self, hub: PortPath, budget: Amounts, needs: Amounts) -> Bool {
+  used_spec(@devices, hub, :power) + needs.power <= budget.power
+    and used_spec(@devices, hub, :bandwidth) + needs.bandwidth <= budget.bandwidth
 }
 
-fn Bus.check_budget(self, hub: PortPath, budget: Amounts, needs: Amounts) {
-  claim succeeds == @has_room(hub, budget, needs)
+fn Bus.check_has_spare(self, hub: PortPath, budget: Amounts, needs: Amounts) {
+  claim succeeds == @has_spare_spec(hub, budget, needs)
 
   if @used(hub, :power) + needs.power > budget.power { fail Refusal.over_budget(hub, :power) }
   if @used(hub, :bandwidth) + needs.bandwidth > budget.bandwidth {
@@ -301,7 +306,7 @@ pub fn Bus.unconfigure(edit self, handle: Handle) {
 // Fails if the hub has already given out more than that. One that's off the bus has given out
 // nothing, and has no budget here to change.
 pub fn Bus.set_budget(edit self, hub: PortPath, budget: Amounts) {
-  claim succeeds == (old self).fits(hub, budget)
+  claim succeeds == (old self).is_within_budget(hub, budget)
   claim if fails { identical(self, old self) }
   claim @root_budget == if succeeds and hub.is_empty() { budget } else { old @root_budget }
   claim every port: PortPath {
@@ -313,7 +318,8 @@ pub fn Bus.set_budget(edit self, hub: PortPath, budget: Amounts) {
       }
   }
 
-  @check_budget(hub, budget, Amounts { power: 0, bandwidth: 0 })
+  // No device is being added, so the budget only has to cover what's already given out.
+  @check_has_spare(hub, budget, Amounts { power: 0, bandwidth: 0 })
   if hub.is_empty() {
     @root_budget = budget
   } else if @devices.find_where(device => device.path == hub) is some(at) {
@@ -321,34 +327,22 @@ pub fn Bus.set_budget(edit self, hub: PortPath, budget: Amounts) {
   }
 }
 
-// What the hub has given out is within that budget.
-pub spec fn Bus.fits(self, hub: PortPath, budget: Amounts) -> Bool {
+// What the hub has already given out is within that budget.
+pub spec fn Bus.is_within_budget(self, hub: PortPath, budget: Amounts) -> Bool {
   is_within_budget(@devices, hub, budget)
 }
 
-// The device is awake, and isn't in a suspended branch.
-pub spec fn Bus.can_answer(self, device: Device) -> Bool {
-  not device.is_asleep and every above in @devices {
-    not (above.is_suspended and above.path.is_prefix_of(device.path))
-  }
-}
-
-// The same, a port at a time.
-pub spec fn Bus.answers_at(self, port: PortPath) -> Bool {
+// The port has a device that's awake, and isn't in a suspended branch. This decides both whether it
+// answers the driver and whether its transfers move.
+pub spec fn Bus.can_answer_spec(self, port: PortPath) -> Bool {
   @at(port)?.is_asleep == false and every above: PortPath {
     if above.is_prefix_of(port) { @at(above)?.is_suspended != true }
   }
 }
 
-// So a device's transfers are paused just when it wouldn't answer a ping.
-pub proof fn answers_if_it_can(bus: Bus, device: Device) {
-  require bus.at(device.path) == device
-  claim bus.answers_at(device.path) == bus.can_answer(device)
-}
-
-pub fn Bus.is_active(self, device: Device) -> Bool {
+pub fn Bus.can_answer(self, device: Device) -> Bool {
   proved require @at(device.path) == device
-  claim result == @answers_at(device.path)
+  claim result == @can_answer_spec(device.path)
 
   not device.is_asleep
     and not @devices.any(above => above.is_suspended and is_within(device.path, above.path))

@@ -114,8 +114,9 @@ pub fn answer(rig: Rig, query: Query, run: Run) -> Text {
 
   // A ping is answered just when the device is there, awake and not in a suspended branch.
   claim if query is :ping(handle) {
-    succeeds
-      == any device in rig.bus.devices { device.handle == handle and rig.bus.can_answer(device) }
+    succeeds == any device in rig.bus.devices {
+      device.handle == handle and rig.bus.can_answer_spec(device.path)
+    }
   }
 
   // `events` gives all that were asked for, as long as they're among the last 10,000.

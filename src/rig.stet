@@ -222,7 +222,8 @@ pub fn Rig.bounce(edit self, path: PortPath, count: BounceCount, gap_ms: GapMs) 
 // than it has, so they can't go below what's reserved.
 pub fn Rig.limit(edit self, path: PortPath, limits: Limits) {
   claim succeeds
-    == ((old self).budget_at(path) is some(was) and (old @bus).fits(path, limits.applied_to(was)))
+    == ((old self).budget_at(path) is some(was)
+      and (old @bus).is_within_budget(path, limits.applied_to(was)))
   claim if succeeds { @has_set_limits(old self, path, limits) }
 
   // Nothing changes but that hub's maximums.
@@ -318,9 +319,9 @@ pub fn Rig.clear(edit self, path: PortPath, seen: Stamp, flags: [Flag]) {
 pub fn Rig.configure(edit self, handle: Handle) {
   claim if (old @bus).is_retired(handle) { fails Refusal.gone }
   claim every device in old @bus.devices {
-    is_affordable = device.is_configured or (old @bus).can_afford(device)
+    is_affordable = device.is_configured or (old @bus).hubs_above_can_afford(device)
     if device.handle == handle {
-      succeeds == (is_affordable and (old @bus).can_answer(device))
+      succeeds == (is_affordable and (old @bus).can_answer_spec(device.path))
     }
   }
 
@@ -346,6 +347,7 @@ pub fn Rig.configure(edit self, handle: Handle) {
 
   for at, port in hub_ports {
     invariant @bus.at(device.path)?.is_configured == true
+    invariant @bus.follows(old @bus) and @journal.follows(old @journal) and is_told(@bus, @journal)
     invariant are_carried(@transfers, @bus) and are_tallied(@transfers, @journal)
     invariant every path: PortPath {
       (hub_ports[at..].has(path) and @bus.at(path)?.model == (old @bus).at(path)?.model)
@@ -363,8 +365,10 @@ pub fn Rig.configure(edit self, handle: Handle) {
 
 pub fn Rig.unconfigure(edit self, handle: Handle) {
   claim if (old @bus).is_retired(handle) { fails Refusal.gone }
-  claim succeeds
-    == any device in old @bus.devices { device.handle == handle and (old @bus).can_answer(device) }
+  claim succeeds == any device in old @bus.devices {
+    device.handle == handle and (old @bus).can_answer_spec(device.path)
+  }
+
   claim if succeeds {
     @bus.at((old @bus).device(handle).path)?.is_configured == false
   }
@@ -393,8 +397,11 @@ pub fn Rig.cancel(edit self, id: TransferId) {
 
 // Finds a device, and fails unless it can answer the driver.
 pub fn Rig.reach(self, handle: Handle) -> Device {
-  claim succeeds
-    == any device in @bus.devices { device.handle == handle and @bus.can_answer(device) }
+  claim succeeds == any device in @bus.devices {
+    device.handle == handle and @bus.can_answer_spec(device.path)
+  }
+
+  claim if succeeds { result == @bus.device(handle) }
 
   device = @reach_port(handle)
   if device.is_suspended { fail Refusal.suspended }

@@ -274,7 +274,7 @@ pub fn Transfers.update_pauses(edit self, top: PortPath, bus: Bus) {
     }
 
     if paths.is_within(device.path, top) and edit @queues.get(device.path) is some(queue) {
-      queue.is_paused = not bus.is_active(device)
+      queue.is_paused = not bus.can_answer(device)
     }
   }
 }
@@ -297,7 +297,7 @@ pub spec fn Transfers.has_updated_pauses(
 
 spec fn updated(carrier: Carrier?, bus: Bus, port: PortPath) -> Carrier? {
   if carrier is some(was) and bus.at(port) is not none {
-    Carrier { ..was, is_paused: not bus.answers_at(port) }
+    Carrier { ..was, is_paused: not bus.can_answer_spec(port) }
   } else {
     carrier
   }

@@ -22,7 +22,7 @@ pub type Ports = Table<PortPath, Port>
 pub spec fn is_settled(path: PortPath, ports: Ports, bounces: Bounces, bus: Bus) -> Bool {
   opaque
   port = ports.get(path) else return bus.at(path) is none
-  has_power = port.is_switched_on and bus.is_fed(path)
+  has_power = port.is_switched_on and bus.is_fed_spec(path)
   is_live = has_power and not port.is_shorted and not bounces.is_open(path)
   not (has_power and port.is_shorted)
     and bus.at(path)?.model == if is_live { port.plugged } else { none }
@@ -61,7 +61,7 @@ pub spec fn is_carried(path: PortPath, transfers: Transfers, bus: Bus) -> Bool {
     and device.is_configured
     and device.model.hub is none
     and carrier.kbps == device.model.needs.bandwidth
-    and carrier.is_paused == not bus.answers_at(path)
+    and carrier.is_paused == not bus.can_answer_spec(path)
 }
 
 pub spec fn are_carried(transfers: Transfers, bus: Bus) -> Bool {
@@ -127,7 +127,7 @@ pub fn remove_ports_below(path: PortPath, edit ports: Ports, edit journal: Journ
 // ## What follows on the bus
 
 fn has_power(path: PortPath, ports: Ports, bus: Bus) -> Bool {
-  ports.at(path).is_switched_on and bus.supplies(path)
+  ports.at(path).is_switched_on and bus.is_fed(path)
 }
 
 // Works out what follows from the state of a port. A short trips its switch as soon as there's
