@@ -9,23 +9,24 @@ test "a bouncing contact gives a new handle each time it closes, and ends closed
   expect caller.send("bounce 1 2 10") == ["err empty"]
   caller.set_up(["plug 1 peripheral"])
   expect caller.events_of("bounce 1 2 10") == ["vanished 1 h1"]
-  expect caller.wait(9ms).is_empty()
-  expect caller.wait(1ms) == ["appeared 1 h2"]
-  expect caller.wait(1h) == ["vanished 1 h2", "appeared 1 h3"]
-  expect caller.wait(1h).is_empty()
+  expect caller.pass_time(9ms).is_empty()
+  expect caller.pass_time(1ms) == ["appeared 1 h2"]
+  expect caller.pass_time(1h) == ["vanished 1 h2", "appeared 1 h3"]
+  expect caller.pass_time(1h).is_empty()
 }
 
 test "bounces that overlap play out in order of time, and then of port" {
   var caller = Caller()
   caller.set_up(["plug 1 peripheral", "plug 2 peripheral", "bounce 2 2 10", "bounce 1 1 20"])
-  expect caller.wait(1s) == ["appeared 2 h3", "appeared 1 h4", "vanished 2 h3", "appeared 2 h5"]
+  expect caller.pass_time(1s)
+    == ["appeared 2 h3", "appeared 1 h4", "vanished 2 h3", "appeared 2 h5"]
 }
 
 test "unplugging ends the bounces in a branch" {
   var caller = with_tree()
   caller.set_up(["bounce 1.1.2 5 10", "bounce 1 5 10", "unplug 1"])
   expect caller.events_of("plug 1 peripheral") == ["plugged 1", "appeared 1 h6"]
-  expect caller.wait(1s).is_empty()
+  expect caller.pass_time(1s).is_empty()
 }
 
 test "a contact bounces by the clock, with no caller connected" with scenarios {

@@ -26,5 +26,5 @@ test "listings and bounces go by the ports' numbers, so 2 comes before 10" {
     == "1 1.1 1.2 1.2.1 1.2.2 1.3 1.4 1.5 1.6 1.7 1.8 1.9 1.10 1.10.1 1.10.2 2 2.1 2.2 3 4"
 
   caller.set_up(["bounce 1.10 1 5", "bounce 1.2 1 5"])
-  expect caller.wait(5ms) == ["appeared 1.2 h5", "appeared 1.10 h6"]
+  expect caller.pass_time(5ms) == ["appeared 1.2 h5", "appeared 1.10 h6"]
 }

@@ -29,7 +29,7 @@ test "a bounce without power raises no flag" {
   var caller = Caller()
   caller.set_up(["plug 1 peripheral", "switch 1 off", "clear 1 s3"])
   expect caller.events_of("bounce 1 2 50").is_empty()
-  expect caller.wait(500ms).is_empty()
+  expect caller.pass_time(500ms).is_empty()
   expect caller.send("poll 1")[0]
     == "port 1 stamp=s3 flags=none switch=off short=no plugged=peripheral"
   expect caller.events_of("switch 1 on") == ["appeared 1 h2"]

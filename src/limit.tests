@@ -30,7 +30,7 @@ test "a hub's new maximums outlast its time off the bus" {
   var caller = with_tree()
   caller.set_up(["limit 1 max-power=7", each("bounce 1 2 10", "short 1", "switch 1 off")])
   caller.set_up(["limit 1 max-bandwidth=8", "limit 1.1 max-power=9", "repair 1", "switch 1 on"])
-  _ = caller.wait(1s)
+  _ = caller.pass_time(1s)
   caller.set_up(["configure {caller.fields("1", "handle")}"])
   expect caller.send("budgets")[1..]
     == ["hub 1 power=0/7 bandwidth=0/8", "hub 1.1 power=0/9 bandwidth=0/500", "ok"]

@@ -5,7 +5,7 @@ import tasks
 import server/listener
 import ./commands
 import ./journal { Stamp }
-import ./protocol { Change }
+import ./protocol { Change, Query }
 import ./rig { Rig, SharedRig }
 import ./tokens { Run }
 
@@ -14,30 +14,44 @@ const change_applied = tasks.Notify.new()
 
 pub fn apply(change: Change, run: Run) -> Text {
   now = catch_up()
-  shared_state.change(SharedRig, (rig, tx) => {
-    before = rig.journal.last_stamp
-    rig.catch_up(now)  // Nothing is due, so this only moves the clock.
-    reply = commands.apply(edit rig, change, run)
-    if rig.journal.last_stamp > before { tx.wake_all(event_added) }
+  update((rig, tx) => {
+    rig.move_clock(now)
     tx.wake_all(change_applied)
-    reply
+    commands.apply(edit rig, change, run)
   })
 }
 
-// Moves the rig's clock toward `now`, by one batch.
-pub fn advance(now: MonotonicTime) {
+pub fn answer(query: Query, run: Run) -> Text {
+  now = catch_up()
+
+  // Moving the clock costs as much as a change, so it's skipped where the reply wouldn't show it.
+  if query.shows_clock() { update((rig, _) => rig.move_clock(now)) }
+  answer_as_played(query, run)
+}
+
+// Answers from the events that have been played so far, even if more are due.
+pub fn answer_as_played(query: Query, run: Run) -> Text {
+  shared_state.read(SharedRig, rig => commands.answer(rig, query, run))
+}
+
+// Every edit of the rig goes through here, so that waiting callers hear of any event.
+fn update<R: Owned, E>(edit_rig: pure fn(edit Rig, edit Tx) -> R fails E) -> R fails E {
   shared_state.change(SharedRig, (rig, tx) => {
     before = rig.journal.last_stamp
-    rig.catch_up(now)
+    outcome = edit_rig(edit rig, edit tx)
     if rig.journal.last_stamp > before { tx.wake_all(event_added) }
+    outcome
   })
 }
 
-// Plays out the completions and bounces that are due, and returns the time up to which it has.
-pub fn catch_up() -> MonotonicTime {
+fn play_batch(now: MonotonicTime) { update((rig, _) => rig.play_batch(now)) }
+
+// Plays all the completions and bounces that are due, and returns the time up to which it has.
+// Other tasks get a turn between batches.
+fn catch_up() -> MonotonicTime {
   loop {
     now = Clock.monotonic()
-    if is_behind(now) { advance(now) }
+    if is_behind(now) { play_batch(now) }
     if not is_behind(now) { return now }
     if not tasks.yield_now() { fail listener.EndReason.aborted }
   }
@@ -54,7 +68,7 @@ pub fn keep_time() {
     due = next_due()
     now = Clock.monotonic()
     if due <= now {
-      advance(now)
+      play_batch(now)
     } else {
       _ = change_applied.wait_until(most_of(due - now), () => next_due() < due)
     }

@@ -49,6 +49,14 @@ pub type Query =
   | ping(Handle)
   | transfers
 
+// Returns whether time alone can change the reply, with no event or command.
+pub fn Query.shows_clock(self) -> Bool {
+  match self {
+    :transfers => true
+    :poll(_) | :poll_all | :changes | :budgets | :events(_) | :ping(_) => false
+  }
+}
+
 pub fn parse(line: [u8], run: Run) -> Request {
   words = (line.utf8() else fail Refusal.unknown_command).words().list()
   [verb, ..] = words else fail Refusal.unknown_command

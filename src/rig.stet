@@ -18,6 +18,7 @@ const steps_per_batch = 200
 pub shared port SharedRig = SharedState<Rig>
 
 pub type Rig {
+  now: MonotonicTime = MonotonicTime.distant_past(),  // the time at which a command takes effect
   ports: Ports = Table(),
   bounces: Bounces = Bounces(),
   pub readonly bus: Bus,
@@ -58,8 +59,10 @@ pub type Rig {
   // **Transfers.** None is lost or ends twice, and only a configured peripheral has any.
   claim are_tallied(@transfers, @journal)
   claim are_carried(@transfers, @bus)
-  // **Speed.** A command takes no time.
-  claim every method except [catch_up] { @transfers.now == old @transfers.now }
+  // **Speed.** Transfers run by the rig's clock, which never goes back. A command takes no time.
+  claim @transfers.as_of == @now
+  claim every method { @now >= old @now }
+  claim every method except [move_clock, play_batch] { @now == old @now }
   // **Refusals.** A refused change leaves the rig as it was.
   claim every method {
     if fails { identical(self, old self) }
@@ -214,7 +217,7 @@ pub fn Rig.bounce(edit self, path: PortPath, count: BounceCount, gap_ms: GapMs) 
   claim succeeds == (plugged_at(path, old @ports) is not none)
 
   if @port(path).plugged is none { fail Refusal.empty }
-  @bounces.start(path, count, gap_ms, @transfers.now)
+  @bounces.start(path, count, gap_ms, @now)
   settle(path, edit @ports, @bounces, edit @bus, edit @transfers, edit @journal)
 }
 
@@ -423,15 +426,26 @@ fn Rig.reach_port(self, handle: Handle) -> Device {
 
 // Returns when the next completion or bounce edge is due, or else the distant future.
 pub fn Rig.next_due(self) -> MonotonicTime {
-  min(@transfers.next_completion(), @bounces.next_edge())
+  min(@transfers.next_completion(@now), @bounces.next_edge())
 }
 
-pub fn Rig.is_behind(self, now: MonotonicTime) -> Bool { @next_due() <= now }
+pub fn Rig.is_behind(self, time: MonotonicTime) -> Bool { @next_due() <= time }
 
-// Moves the rig's clock toward `now`, and plays out a batch of the completions and bounce edges on
-// the way. Call it for as long as `is_behind`. No time passes in any other method.
-pub fn Rig.catch_up(edit self, now: MonotonicTime) {
-  claim @transfers.now <= max(now, old @transfers.now)
+// Moves the clock on to `time`, or to whatever is next due if that's sooner. It causes no event.
+pub fn Rig.move_clock(edit self, time: MonotonicTime) {
+  claim @now <= max(time, old @now)
+
+  until = min(time, @next_due())
+  if until <= @now { return }
+
+  @transfers.run_for(until - @now)
+  @now = until
+}
+
+// Moves the clock toward `time`, and plays a batch of the completions and bounce edges on the way.
+// Call it for as long as `is_behind`.
+pub fn Rig.play_batch(edit self, time: MonotonicTime) {
+  claim @now <= max(time, old @now)
 
   for _ in 0..steps_per_batch {
     invariant every path: PortPath { is_settled(path, @ports, @bounces, @bus) }
@@ -447,12 +461,12 @@ pub fn Rig.catch_up(edit self, now: MonotonicTime) {
     invariant @bus.follows(old @bus) and @journal.follows(old @journal) and is_told(@bus, @journal)
     invariant are_carried(@transfers, @bus) and are_tallied(@transfers, @journal)
 
+    @move_clock(time)
     proof wiring.carriers_are_present(@transfers, @bus, @journal)
-    @transfers.run_until(min(now, @bounces.next_edge()))
 
     // At the same instant, completions go ahead of edges.
     if @transfers.complete_next(edit @journal) { continue }
-    path = @bounces.take_due_edge(@transfers.now) else return
+    path = @bounces.take_due_edge(@now) else return
     settle(path, edit @ports, @bounces, edit @bus, edit @transfers, edit @journal)
   }
 }

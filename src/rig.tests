@@ -126,7 +126,7 @@ fn Pair.take_turn(edit self, edit rng: random.Rng) {
     20 | 21 => {
       ms = rng.below(8)
       for _ in 0..ms { @plain.tick() }
-      @compare_events(@real.wait(Duration.from_ms(ms)))
+      @compare_events(@real.pass_time(Duration.from_ms(ms)))
     }
     22..=28 => {
       for _ in 0..=rng.below(4) {

@@ -1,13 +1,10 @@
 // Handles one connection: it reads each line, carries it out, and sends the reply.
 import net
-import shared_state
 import tasks
 import server/listener
-import ./commands
 import ./live
-import ./protocol { Query, Request }
+import ./protocol { Request }
 import ./refusal { Refusal }
-import ./rig { SharedRig }
 import ./tokens { Run }
 
 const max_line_size = 512
@@ -35,27 +32,19 @@ pub fn handle_connection(edit connection: listener.Connection, run: Run) {
 }
 
 fn respond(edit connection: listener.Connection, request: Request, run: Run) -> Text {
+  // The wait comes first, so that a waiting caller holds no memory.
+  if request is :wait(seen, timeout) { live.wait_for_event(edit connection, seen, timeout) }
+  if needs_listing_memory(request) { connection.reserve_memory(listing_memory) }
+
   match request {
     :change(change) => live.apply(change, run)
-    :query(query) => {
-      if query is :poll_all | :changes | :events(_) | :transfers {
-        connection.reserve_memory(listing_memory)
-      }
-
-      now = live.catch_up()
-      if query is :transfers { live.advance(now) }  // It alone shows the time between events.
-      answer(query, run)
-    }
-    :wait(seen, timeout) => {
-      live.wait_for_event(edit connection, seen, timeout)
-      connection.reserve_memory(listing_memory)
-      answer(:events(seen), run)
-    }
+    :query(query) => live.answer(query, run)
+    :wait(seen, _) => live.answer_as_played(:events(seen), run)  // Catching up could make it late.
   }
 }
 
-fn answer(query: Query, run: Run) -> Text {
-  shared_state.read(SharedRig, rig => commands.answer(rig, query, run))
+fn needs_listing_memory(request: Request) -> Bool {
+  request is :wait(_, _) | :query(:poll_all | :changes | :events(_) | :transfers)
 }
 
 // The listener calls this whenever a connection ends, unless handle_connection returned normally.

@@ -21,11 +21,11 @@ pub Caller is Talker {
 }
 
 // Lets time pass, and returns the events that it brings.
-pub fn Caller.wait(edit self, time: Duration) -> List<Text> {
+pub fn Caller.pass_time(edit self, time: Duration) -> List<Text> {
   before = @rig.journal.last_stamp
   @now += time
-  @rig.catch_up(@now)
-  while @rig.is_behind(@now) { @rig.catch_up(@now) }
+  @rig.play_batch(@now)
+  while @rig.is_behind(@now) { @rig.play_batch(@now) }
 
   @events_of("events s{before}")
 }

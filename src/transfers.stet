@@ -39,12 +39,12 @@ pub data Progress {
 // A port has a queue only while its device has transfers. The queues are in a Map and not a Table,
 // since moving the clock edits them all anyway.
 pub type Transfers {
-  // the time that they've run until
-  pub readonly now: MonotonicTime = MonotonicTime.distant_past(),
   pub readonly last_id: TransferId = 0,
   queues: Map<PortPath, Queue> = Map(),
   // every transfer of this run in order of ID, which only claims can read
   pub readonly started: ProofOnly<List<Start>> = proof_only([]),
+  // the time on the rig's clock that they've run until, which only claims can read
+  pub readonly as_of: ProofOnly<MonotonicTime> = proof_only(MonotonicTime.distant_past()),
 }
   claim @started.size == @last_id
   claim every _, queue in @queues { queue.is_sound() }
@@ -65,10 +65,10 @@ pub type Transfers {
   // **Speed.** A transfer's running time starts at nothing when it becomes its device's oldest. It
   // then keeps up with the clock, except that it stands still during a pause.
   claim every method {
-    @now >= old @now and every port, queue in @queues {
+    @as_of >= old @as_of and every port, queue in @queues {
       if (old @queues).get(port) is some(was) and was.transfers[0].id == queue.transfers[0].id {
         queue.running_time()
-          == was.running_time() + if was.is_paused { 0s } else { @now - old @now }
+          == was.running_time() + if was.is_paused { 0s } else { @as_of - old @as_of }
       } else {
         queue.running_time() == 0s
       }
@@ -229,32 +229,30 @@ spec fn Transfers.has_had_time(self, port: PortPath, id: TransferId, moved: Int)
       <= if queue.transfers[0].id == id { queue.running_time().ms() * queue.kbps } else { 0 }
 }
 
-// Returns when the next transfer will have moved all its bytes, or else the distant future.
-pub fn Transfers.next_completion(self) -> MonotonicTime {
-  claim every _, queue in @queues { queue.is_paused or result <= @now + queue.time_left }
+// Returns when the next transfer will have moved all its bytes, if they run on from `now`, or else
+// the distant future.
+pub fn Transfers.next_completion(self, now: MonotonicTime) -> MonotonicTime {
+  claim every _, queue in @queues { queue.is_paused or result <= now + queue.time_left }
 
   var next = MonotonicTime.distant_future()
   for _, queue in @queues {
-    if not queue.is_paused { next = min(next, @now + queue.time_left) }
+    if not queue.is_paused { next = min(next, now + queue.time_left) }
   }
 
   next
 }
 
-// Moves the clock on to `time`, or to the next completion if that's sooner.
-pub fn Transfers.run_until(edit self, time: MonotonicTime) {
-  claim @now <= max(time, old @now) and @keeps_carriers(old self)
+// This mustn't take them past the next completion.
+pub fn Transfers.run_for(edit self, elapsed: Duration) {
+  proved require 0s <= elapsed <= @next_completion(@as_of) - @as_of
+  claim @as_of == old @as_of + elapsed and @keeps_carriers(old self)
   claim @has_same_transfers(old self)
 
-  until = min(time, @next_completion())
-  if until <= @now { return }
-
-  elapsed = until - @now
   for _, edit queue in @queues {
     if not queue.is_paused { queue.time_left -= elapsed }
   }
 
-  @now = until
+  @as_of = proof_only(@as_of + elapsed)
 }
 
 // Call this when the device at `top` has been suspended or resumed, or has slept or woken.

@@ -58,7 +58,7 @@ test "a device has room for 8 transfers, and a refusal uses up no ID" {
 
   expect caller.send("transfer h2 3") == ["err queue-full"]
   expect caller.send("transfer h3 3") == ["queued t9", "ok"]
-  expect caller.wait(1ms) == ["completed 1.1 h2 t1 moved=3"]
+  expect caller.pass_time(1ms) == ["completed 1.1 h2 t1 moved=3"]
   expect caller.send("transfer h2 3") == ["queued t10", "ok"]
 }
 
@@ -67,7 +67,7 @@ test "a device has room for 8 transfers, and a refusal uses up no ID" {
 test "a device runs its transfers in turn, and only whole milliseconds count" {
   var caller = with_peripherals()
   caller.set_up(["transfer h2 1000", "transfer h3 5000", "transfer h2 300"])
-  expect caller.wait(100_999us).is_empty()
+  expect caller.pass_time(100_999us).is_empty()
   expect caller.send("transfers") == [
     "transfer t1 1.1 h2 state=moving moved=300/1000",
     "transfer t2 1.2 h3 state=moving moved=100/5000",
@@ -75,10 +75,10 @@ test "a device runs its transfers in turn, and only whole milliseconds count" {
     "ok",
   ]
 
-  expect caller.wait(233ms).is_empty()
-  expect caller.wait(1us) == ["completed 1.1 h2 t1 moved=1000"]
-  expect caller.wait(99_999us).is_empty()
-  expect caller.wait(1us) == ["completed 1.1 h2 t3 moved=300"]
+  expect caller.pass_time(233ms).is_empty()
+  expect caller.pass_time(1us) == ["completed 1.1 h2 t1 moved=1000"]
+  expect caller.pass_time(99_999us).is_empty()
+  expect caller.pass_time(1us) == ["completed 1.1 h2 t3 moved=300"]
 }
 
 test "transfers move and complete by the server's clock" with scenarios {
@@ -113,18 +113,18 @@ test "the slowest transfer takes three months, and the shortest a millisecond" {
   var caller = Caller()
   caller.set_up(["plug 1 peripheral bandwidth=1", "plug 2 peripheral bandwidth=999"])
   caller.set_up(["configure h1", "configure h2", "transfer h1 1000000000", "transfer h2 1"])
-  expect caller.wait(999us).is_empty()
-  expect caller.wait(1us) == ["completed 2 h2 t2 moved=1"]
-  expect caller.wait(7_999_999_998ms).is_empty()
+  expect caller.pass_time(999us).is_empty()
+  expect caller.pass_time(1us) == ["completed 2 h2 t2 moved=1"]
+  expect caller.pass_time(7_999_999_998ms).is_empty()
   expect caller.send("transfers")[0] == "transfer t1 1 h1 state=moving moved=999999999/1000000000"
-  expect caller.wait(1ms) == ["completed 1 h1 t1 moved=1000000000"]
+  expect caller.pass_time(1ms) == ["completed 1 h1 t1 moved=1000000000"]
 }
 
 test "at the same instant completions go first, lowest ID first, and then bounce edges" {
   var caller = with_peripherals()
   caller.set_up(["plug 2 peripheral", "bounce 2 2 10"])
   caller.set_up(["transfer h2 45", "transfer h3 20", "transfer h2 15"])
-  expect caller.wait(1s) == [
+  expect caller.pass_time(1s) == [
     "appeared 2 h5",
     "completed 1.1 h2 t1 moved=45",
     "completed 1.2 h3 t2 moved=20",
@@ -168,7 +168,7 @@ test "the end of a transfer raises a flag, which is listed last" {
   caller.set_up(["transfer h2 3", "transfer h2 3"])
   expect caller.fields("1.1", "stamp flags") == "s4 connection"
 
-  _ = caller.wait(2ms)
+  _ = caller.pass_time(2ms)
   caller.set_up(["sleep 1.1", "clear 1.1 s7 transfer"])
   expect caller.fields("1.1", "flags") == "connection,sleep,transfer"
   caller.set_up([each("clear 1.1 s8", "clear 1.1 s8 transfer connection")])
@@ -195,7 +195,7 @@ test "clearing one completion doesn't hide the next" with scenarios {
 test "whatever makes a device vanish aborts its transfers just before" {
   var caller = with_peripherals()
   caller.set_up(["transfer h2 3000", "transfer h2 3000"])
-  _ = caller.wait(500ms)
+  _ = caller.pass_time(500ms)
 
   port = each("1", "1.1")
   cause = each(
@@ -214,9 +214,9 @@ test "whatever makes a device vanish aborts its transfers just before" {
 test "a bounce aborts a transfer at the time of its edge, however late that's played" {
   var caller = Caller()
   caller.set_up(["plug 1 peripheral bandwidth=8", "bounce 1 2 100"])
-  _ = caller.wait(130ms)
+  _ = caller.pass_time(130ms)
   caller.set_up(["configure h2", "transfer h2 71"])
-  expect caller.wait(1h) == ["aborted 1 h2 t1 moved=70", "vanished 1 h2", "appeared 1 h3"]
+  expect caller.pass_time(1h) == ["aborted 1 h2 t1 moved=70", "vanished 1 h2", "appeared 1 h3"]
 }
 
 test "a short at a hub aborts the transfers below it, as far as they've got" with scenarios {
@@ -244,31 +244,31 @@ test "a short at a hub aborts the transfers below it, as far as they've got" wit
 test "unconfiguring a peripheral cancels its transfers, and no other's" {
   var caller = with_peripherals()
   caller.set_up(["transfer h2 3000", "transfer h3 60", "transfer h2 3000"])
-  _ = caller.wait(50ms)
+  _ = caller.pass_time(50ms)
   expect caller.events_of("unconfigure h2")
     == ["cancelled 1.1 h2 t1 moved=150", "cancelled 1.1 h2 t3 moved=0"]
-  expect caller.wait(1h) == ["completed 1.2 h3 t2 moved=60"]
+  expect caller.pass_time(1h) == ["completed 1.2 h3 t2 moved=60"]
 }
 
 test "cancelling a moving transfer starts the next, and a waiting one leaves the oldest alone" {
   var caller = with_peripherals()
   caller.set_up(["transfer h2 300", "transfer h2 300", "transfer h2 300"])
-  _ = caller.wait(10ms)
+  _ = caller.pass_time(10ms)
   expect caller.events_of("cancel t2") == ["cancelled 1.1 h2 t2 moved=0"]
-  _ = caller.wait(10ms)
+  _ = caller.pass_time(10ms)
   expect caller.events_of("cancel t1") == ["cancelled 1.1 h2 t1 moved=60"]
-  expect caller.wait(99ms).is_empty()
-  expect caller.wait(1ms) == ["completed 1.1 h2 t3 moved=300"]
+  expect caller.pass_time(99ms).is_empty()
+  expect caller.pass_time(1ms) == ["completed 1.1 h2 t3 moved=300"]
   expect caller.send("cancel t{each(0..=4)}") == ["err gone"]
 }
 
 test "cancelling a paused transfer leaves the next one paused" {
   var caller = with_peripherals()
   caller.set_up(["transfer h2 300", "transfer h2 300"])
-  _ = caller.wait(10ms)
+  _ = caller.pass_time(10ms)
   caller.set_up([each("sleep 1.1", "suspend h1")])
   expect caller.events_of("cancel t1") == ["cancelled 1.1 h2 t1 moved=30"]
-  expect caller.wait(1h).is_empty()
+  expect caller.pass_time(1h).is_empty()
   expect caller.send("transfers") == ["transfer t2 1.1 h2 state=paused moved=0/300", "ok"]
 }
 
@@ -309,9 +309,9 @@ test "a transfer ends once, though cancels race with an unplug" with scenarios {
 test "a paused transfer goes on from where it stopped" {
   var caller = with_peripherals()
   caller.set_up(["transfer h2 3000", "transfer h2 3000"])
-  _ = caller.wait(200ms)
+  _ = caller.pass_time(200ms)
   caller.set_up([each("sleep 1.1", "suspend h2", "suspend h1")])
-  expect caller.wait(5s).is_empty()
+  expect caller.pass_time(5s).is_empty()
   expect caller.send("transfers") == [
     "transfer t1 1.1 h2 state=paused moved=600/3000",
     "transfer t2 1.1 h2 state=waiting moved=0/3000",
@@ -319,8 +319,8 @@ test "a paused transfer goes on from where it stopped" {
   ]
 
   caller.set_up(["wake 1.1"])
-  expect caller.wait(799ms).is_empty()
-  expect caller.wait(1ms) == ["completed 1.1 h2 t1 moved=3000"]
+  expect caller.pass_time(799ms).is_empty()
+  expect caller.pass_time(1ms) == ["completed 1.1 h2 t1 moved=3000"]
 }
 
 test "a pause puts off a completion by the server's clock" with scenarios {
@@ -345,19 +345,19 @@ test "a transfer stays paused until the last cause has ended" {
   var caller = with_peripherals()
   caller.set_up(["transfer h2 3", "transfer h3 1", each("sleep 1.1", "suspend h2")])
   caller.set_up(["suspend h1", "resume h1"])
-  expect caller.wait(1s) == ["completed 1.2 h3 t2 moved=1"]
+  expect caller.pass_time(1s) == ["completed 1.2 h3 t2 moved=1"]
 
   caller.set_up(["resume h2"])
-  expect caller.wait(1ms) == ["completed 1.1 h2 t1 moved=3"]
+  expect caller.pass_time(1ms) == ["completed 1.1 h2 t1 moved=3"]
 }
 
 test "parts of a millisecond add up across pauses" {
   var caller = with_peripherals()
   caller.set_up(["transfer h2 3000"])
   for _ in 0..10 {
-    _ = caller.wait(450us)
+    _ = caller.pass_time(450us)
     caller.set_up(["suspend h2"])
-    _ = caller.wait(700us)
+    _ = caller.pass_time(700us)
     caller.set_up(["resume h2"])
   }
 
