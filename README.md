@@ -1,39 +1,80 @@
 # Hotplug test rig
 
-A TCP server that plays a tree of switchable hubs and pretend peripherals, for testing how driver software handles devices appearing and vanishing, even in the middle of I/O. All callers share one rig, so a test script can pull plugs on one connection while the driver polls on another.
+This is a TCP server for testing how driver software handles devices appearing and vanishing, even in the middle of I/O. It plays a tree of switchable hubs and pretend peripherals on an invented bus, where they share power and bandwidth. All callers share one rig, so a test script can pull plugs on one connection while the driver polls on another.
 
-    stet build
-    tmp/main --listen 127.0.0.1:7600
+## Running it
+Build the server and start it. It runs until you press Ctrl-C.
+
+```sh
+stet build
+tmp/main --listen 127.0.0.1:7600
+```
 
 The root hub has 8 ports, 2000 mA and 480000 kbit/s, unless you set `--ports`, `--max-power` or `--max-bandwidth`. The rig is kept in memory, so it's empty each time the server starts. There's no sign-in, and whoever can reach the server can use the whole rig, so listen only where you trust every caller.
 
-## A session
-Connect with any line client, such as `nc 127.0.0.1 7600`. Lines marked `>` are the caller's. The tag `5e1f09c2` differs each time the server starts, so use the one that you're given.
+### Unplugging a device during a transfer
+With the server newly started, paste this into a second terminal. It plugs a peripheral into a hub, starts a five-second transfer, and pulls the hub out after 100 ms.
 
-    > plug 1 hub ports=4 power=100 max-power=500 max-bandwidth=12000
-    event s1-5e1f09c2 plugged 1
-    event s2-5e1f09c2 appeared 1 h1-5e1f09c2
-    ok
-    > configure h1-5e1f09c2
-    ok
-    > plug 1.2 peripheral power=600 bandwidth=8000
-    event s3-5e1f09c2 plugged 1.2
-    event s4-5e1f09c2 appeared 1.2 h2-5e1f09c2
-    ok
-    > configure h2-5e1f09c2
-    err over-budget 1 power
-    > unplug 1
-    event s5-5e1f09c2 vanished 1.2 h2-5e1f09c2
-    event s6-5e1f09c2 vanished 1 h1-5e1f09c2
-    event s7-5e1f09c2 unplugged 1
-    ok
-    > changes
-    port 1 stamp=s7-5e1f09c2 flags=connection switch=on short=no plugged=none
-    ok
-    > clear 1 s7-5e1f09c2
-    ok
-    > ping h2-5e1f09c2
-    err gone
+```sh
+bash <<'END'
+exec 3<>/dev/tcp/127.0.0.1/7600
+
+# Sends a command, and prints it with its reply.
+ask() {
+  echo "> $*"
+  echo "$*" >&3
+  while read -r line <&3; do
+    echo "$line"
+    if [[ $line == ok || $line == err* ]]; then break; fi
+  done
+}
+
+# The names of devices, events and transfers end with a tag that's new each time
+# the server starts. This reads it from a port's stamp.
+tag=$(ask poll 1 | sed -n 's/.* stamp=s0-\([^ ]*\) .*/\1/p')
+
+ask plug 1 hub ports=4 max-power=500 max-bandwidth=12000
+ask configure h1-$tag
+ask plug 1.2 peripheral power=100 bandwidth=8
+ask configure h2-$tag
+ask transfer h2-$tag 5000
+ask wait s4-$tag 100
+ask unplug 1
+ask ping h2-$tag
+END
+```
+
+It prints the following, with another tag and perhaps a few more bytes moved. The transfer is aborted, the peripheral vanishes before its hub does, and its handle no longer works.
+
+```text
+> plug 1 hub ports=4 max-power=500 max-bandwidth=12000
+event s1-5e1f09c2 plugged 1
+event s2-5e1f09c2 appeared 1 h1-5e1f09c2
+ok
+> configure h1-5e1f09c2
+ok
+> plug 1.2 peripheral power=100 bandwidth=8
+event s3-5e1f09c2 plugged 1.2
+event s4-5e1f09c2 appeared 1.2 h2-5e1f09c2
+ok
+> configure h2-5e1f09c2
+ok
+> transfer h2-5e1f09c2 5000
+queued t1-5e1f09c2
+ok
+> wait s4-5e1f09c2 100
+ok
+> unplug 1
+event s5-5e1f09c2 aborted 1.2 h2-5e1f09c2 t1-5e1f09c2 moved=100
+event s6-5e1f09c2 vanished 1.2 h2-5e1f09c2
+event s7-5e1f09c2 vanished 1 h1-5e1f09c2
+event s8-5e1f09c2 unplugged 1
+ok
+> ping h2-5e1f09c2
+err gone
+```
+
+You can also type commands into any line client, such as `nc 127.0.0.1 7600`.
 
 ## The protocol
 A request is one line of words. The reply is either `err REASON`, or any number of lines and then `ok`. A command that changes the rig lists the events that it caused, and one that's refused changes nothing.
@@ -122,36 +163,40 @@ Each ends with one event:
 Completions and bounce edges happen in order of time, even while nobody is calling. At the same instant completions go first, lowest ID first.
 
 ## What's proved
-These hold within a run, after any commands, completions and bounces in any order.
+`stet prove` shows that these hold within a run, after any commands, completions and bounces in any order.
 
 - **Budgets.** The configured devices below a hub, or the root, never need more power or bandwidth than it has. While a device is awake and not in a suspended branch, `configure` is only refused if a hub above it can't afford it, and `unconfigure` always gives its share back.
 - **Maximums.** A `limit` sets the maximums that it gives, and no others. The hub keeps them until another `limit` names it, or until it or a hub above it is unplugged. `limit` succeeds just when it names a hub that has given out no more than the new maximums. It leaves every device with its handle and state, and the transfers, flags and events as they were.
-- **Ports and the bus.** A device is on the bus just when it's plugged in, its contact is closed, its port is on and not shorted, and its hub is configured. A shorted port never has power. That `switch`, `short`, `repair` and `bounce` set the port as asked, and when a bouncing contact is open, are only tested.
+- **Ports and the bus.** A device is on the bus just when it's plugged in, its contact is closed, its port is on and not shorted, and its hub is configured. A shorted port never has power.
 - **Unplugging.** It takes the whole branch away. Every port that's outside the branch keeps its device, switch, short, flags and stamp.
 - **Children first.** A caller who follows the events knows just which handle is at each port, and never hears that a hub has vanished before everything below it has, whatever the cause. The reply to a change lists all its events in order, and `events` gives all that are asked for, if they're among the last 10,000.
 - **Old handles.** No two devices get the same handle. Once a device has vanished, `ping`, `configure`, `unconfigure`, `suspend`, `resume` and `transfer` all refuse its handle as `gone`. `ping` is answered just when the device is there, awake and not in a suspended branch.
-- **Changes are visible.** If a command or a bounce changes what's plugged into a port, or which handle is there, the port's `connection` flag is raised with a new stamp, unless the port itself goes with an unplugged hub. A hub with new maximums is still the same hub. A port's stamp never goes back while the port exists. That trips, suspending, sleep and the ends of transfers raise their flags is only tested.
+- **Changes are visible.** If a command or a bounce changes what's plugged into a port, or which handle is there, the port's `connection` flag is raised with a new stamp, unless the port itself goes with an unplugged hub. A hub with new maximums is still the same hub. A port's stamp never goes back while the port exists.
 - **Flags stay up.** Only two things lower a flag: unplugging a hub above its port, and `clear`. A `clear` lowers just the flags that it names, apart from any that were raised after its stamp.
-- **No transfer is lost.** Each one that was queued is either listed once by `transfers`, or has had just one event that ends it. That event names its own device, and a `completed` has all the bytes that were queued. That a transfer does complete, when, and in what order, is only tested.
-- **Transfers and hotplugging.** Only a configured peripheral on the bus has transfers, and at most 8. The event that ends each one comes before its device's `vanished`. That it comes just before, oldest first, and says `aborted` is only tested.
-- **Speed.** The `moved` of a listing or an event is never more than BYTES, or than the device's reserved bandwidth allows in the transfer's running time. That time grows with the rig's clock, and only while the transfer is its device's oldest and the device is awake and not in a suspended branch. The exact value of `moved` before a transfer completes, and that the rig's clock follows the real one, are only tested.
-- **Refusals.** A refused change leaves the rig as it was. The proof leaves out a command that causes over 10,000 events, which the server would undo and refuse as `events-lost`. A test shows that even unplugging a full rig, with every queue full, causes fewer.
-
-### Where the proofs stop
-They start from a parsed command, and end at the rig's state and the events in a reply. These are only tested:
-- reading a line, the server's options, and that each command calls the rig's method of that name
-- the words of a reply, including all that `poll`, `changes` and `budgets` show, and which hub an `over-budget` names
-- that `transfer` and `cancel` act on the handle, BYTES or ID that they're given
-- which refusal a `transfer` or a `limit` gets, and the order and `state` that `transfers` shows
-- `wait`: when it answers, with which events, and that it holds up nobody
-- what `suspend`, `resume`, `sleep` and `wake` do to a device
-- that a command has no effect besides those described, such as a `plug` ending a short, or a `repair` making a device vanish and come back
-- connections, and that several callers' commands take effect one at a time
-- refusing the handles, stamps and IDs of an earlier run, which rests on the random tag
+- **No transfer is lost.** Each one that was queued is either listed once by `transfers`, or has had just one event that ends it. That event names its own device, and a `completed` has all the bytes that were queued.
+- **Transfers and hotplugging.** Only a configured peripheral on the bus has transfers, and at most 8. The event that ends each one comes before its device's `vanished`.
+- **Speed.** The `moved` of a listing or an event is never more than BYTES, or than the device's reserved bandwidth allows in the transfer's running time. That time grows with the rig's clock, and only while the transfer is its device's oldest and the device is awake and not in a suspended branch.
+- **Refusals.** A refused change leaves the rig as it was. The proof leaves out a command that causes over 10,000 events, which the server would undo and refuse as `events-lost`.
 
 No rule rests on a check at run time. It isn't proved that a command never panics, but one that did would change nothing, and end only its own connection. A panic in the timer that plays completions and bounces would end the server.
 
-The tests compare the rig with a plain model on random commands, race several callers against each other, and fill the built server to its limits of devices, transfers and callers. slow/punctual.stet, which you run by hand, times long waits by the real clock.
+## What's only tested
+The proofs start from a parsed command, and end at the rig's state and the events in a reply. Only tests check the following.
+
+- **Requests.** Lines and the server's options are read correctly. Each command calls the rig's method of that name, and `transfer` and `cancel` act on the handle, BYTES or ID that they're given.
+- **Replies.** A reply has the right words, including all that `poll`, `changes` and `budgets` show, and the order and `state` that `transfers` shows. A `transfer` or a `limit` gets the right refusal, and `over-budget` names the right hub.
+- **What a command does.** `switch`, `short`, `repair` and `bounce` set the port as asked, and `suspend`, `resume`, `sleep` and `wake` set the device as asked. A command has no other effect, so a `plug` doesn't end a short, and a `repair` doesn't make a device vanish and come back.
+- **Flags.** Trips, suspending, sleep and the ends of transfers raise their flags.
+- **Time.** The rig's clock follows the real one, and a bouncing contact opens and closes when it should.
+- **Transfers.** They do complete, on time and in order, and `moved` is exact until then. When a device vanishes, its transfers end as `aborted` just before it does, oldest first.
+- **Waiting.** A `wait` answers at the right time, with the right events, and holds up nobody.
+- **Connections.** They're closed when they should be, and several callers' commands take effect one at a time.
+- **Restarts.** The handles, stamps and IDs of an earlier run are refused, which rests on the random tag.
+- **The largest change.** Even unplugging a full rig, with every queue full, causes fewer than 10,000 events.
+
+`stet test --scripts` runs the tests. They compare the rig with a plain model on random commands, race several callers against each other, and fill the built server to its limits of devices, transfers and callers. slow/punctual.stet, which you run by hand, times long waits by the real clock.
 
 ## The source
-In src/, talk.stet handles a connection, live.stet keeps time and holds waiting callers, protocol.stet parses a line, and commands.stet words the reply. rig.stet has what each command does, and the claims that every command has to keep. It relies on wiring.stet for ports and what follows from their state, bus.stet for handles and budgets, journal.stet for flags and events, transfers.stet for the queues and the rig's clock, and bounces.stet for bouncing contacts.
+In src/, talk.stet handles a connection, live.stet keeps the rig in step with real time and holds waiting callers, protocol.stet parses a line, and commands.stet words the reply. rig.stet has the rig's clock, what each command does, and the claims that every command has to keep. It relies on wiring.stet for ports and what follows from their state, bus.stet for handles and budgets, journal.stet for flags and events, transfers.stet for the queues, and bounces.stet for bouncing contacts.
+
+The tests in src/ are filed by subject, as in flags.tests, limit.tests and waiting.tests, and each sets up its own rig. A test talks to it either directly, as a `Caller` from transcript.tests, or through a simulated server, as a `Client` from scene.tests. Both have the helpers in talker.tests. rig.tests compares the rig with the plain one in model.tests. The scripts in test/ run the built server, which they start through harness.stet.
