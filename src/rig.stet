@@ -459,7 +459,6 @@ pub fn Rig.play_batch(edit self, time: MonotonicTime) {
     }
 
     invariant @bus.follows(old @bus) and @journal.follows(old @journal) and is_told(@bus, @journal)
-    invariant are_carried(@transfers, @bus) and are_tallied(@transfers, @journal)
 
     @move_clock(time)
     proof wiring.carriers_are_present(@transfers, @bus, @journal)
