@@ -12,8 +12,9 @@ fn ask(caller: net.Conn) -> Text {
 }
 
 fn main() {
+  program = Env.get("PROGRAM") else panic("PROGRAM isn't set")
   line = `ulimit -n "$1" && exec "$0" --listen "$2"`
-  arguments: List<Text> = ["-c", line, harness.program(), "{max_files}", harness.address()]
+  arguments: List<Text> = ["-c", line, copy Str(program), "{max_files}", harness.address()]
   server = harness.start(exec.any_program("/bin/sh", arguments))
 
   var served = List<net.Conn>()

@@ -7,14 +7,13 @@ import server/listener
 
 const host = "127.0.0.1"
 
-pub fn program() -> Text { copy Str(Env.get("PROGRAM") else panic("PROGRAM isn't set")) }
-
 pub fn port() -> net.Port { settings.port("PORT") else panic("PORT isn't set") }
 
 pub fn address() -> Text { "{host}:{port()}" }
 
 pub fn server_command(options: [Text] = []) -> exec.Command {
-  exec.any_program(program(), ["--listen", address()] + options)
+  program = Env.get("PROGRAM") else panic("PROGRAM isn't set")
+  exec.any_program(program, ["--listen", address()] + options)
 }
 
 // Returns once the server is listening. It's killed when the result is dropped.
