@@ -41,7 +41,7 @@
 - `unconfigure` is refused for a suspended or sleeping peripheral, so it cancels no paused transfer. `cancel` does.
 
 ### Callers
-- Only an event, its MS or a shutdown ends a `wait`. Lines that are sent behind it are carried out after its reply. It goes on once its caller has stopped sending, since a script may still be reading, so a caller who has left keeps a connection's place until then. A shutdown closes the connection with no reply, since an early `ok` would say that MS had passed with no event.
+- A `wait` goes on whether its caller sends more lines, which are carried out after its reply, or stops sending, since a script may still be reading. So a caller who has left keeps a connection's place until the wait ends. A shutdown closes the connection with no reply, since an early `ok` would say that MS had passed with no event.
 - A caller who's already waiting gets `events-lost`, as `events` would, if over 10,000 events come before its reply.
 - A BYTES or MS that's out of range is `bad-arguments`, whatever the handle or the stamp.
 - Blank lines get no reply, and a last line with no newline isn't carried out.
